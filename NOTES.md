@@ -1,0 +1,21 @@
+# Notes
+
+## Open questions
+- **How are ties in the standings broken?** SPEC.md gives no tiebreakers, so the server assumes
+  none. A team is only through if it's in whoever wins the tiebreaks, and only eliminated if it's
+  out whoever wins them. A team that can at best finish level for the last spot gets `tiebreak`.
+- **Who makes the playoffs?** The teams with the most points, in one table. There are no divisions
+  or wild cards, and a server holds one league.
+- **Does a new score restart a question that was undecided?** It does. Such a question has no
+  evidence to keep, and one game fewer may bring it within reach.
+
+## Rules that must always hold
+1. When we're told that we can qualify, we're given a result for every remaining game, and those
+   results really put us through.
+2. Nobody is told that they're eliminated while some results would save them, or that they've
+   clinched while some results would leave them out.
+3. A search that runs out of time answers undecided. It never eliminates anyone.
+4. Points are counted exactly, by the league's own system, and no game is counted twice.
+5. A new final score restarts only the questions whose evidence it spoils, and the scoreboard is
+   never left showing an answer that the score has made false.
+6. Only the league's officials can change the standings, and a score that was confirmed isn't lost.
