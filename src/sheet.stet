@@ -1,0 +1,91 @@
+// A league as text. A sheet is a LEAGUE line, and then a line for each team and for each game.
+import ./league { Game, League, Name, Team, max_games, max_teams }
+import ./points { Award, Points, Scoring }
+import ./rejection { Rejection }
+
+pub const max_lines = 1 + max_teams + max_games
+
+// Lines count from 1.
+pub data BadLine { number: Int, reason: Rejection }
+
+type Setting = spots | win | loss | ot_win | ot_loss | tie
+
+pub fn parse(heading: Str, lines: [Text]) -> League fails BadLine {
+  (scoring, spots) = parse_heading(heading) catch reason { fail BadLine { number: 1, reason } }
+
+  var teams = List<Team>(), games = List<Game>(), game_names = Set<Text>()
+  for at, line in lines {
+    {
+      match line.words().list() {
+        ["TEAM", name, total] => teams.push(parse_team(teams, name, total))
+        ["GAME", name, home, away] => {
+          if games.size == max_games { fail Rejection.too_many_games }
+          if not game_names.add(name) { fail Rejection.duplicate }
+          games.push(parse_game(teams, name, home, away))
+        }
+        else => fail Rejection.bad_request
+      }
+    } catch reason {
+      fail BadLine { number: at + 2, reason }
+    }
+  }
+
+  if not 1 <= spots <= teams.size { fail BadLine { number: 1, reason: :bad_spots } }
+  League { scoring, spots, teams, games }
+}
+
+// Returns the points system, and the number of playoff spots.
+fn parse_heading(heading: Str) -> (Scoring, Int) {
+  var settings = Map<Setting, Text>()
+  for word in heading.words().list()[1..] {
+    (key, some(value)) = word.cut('=') else fail Rejection.bad_request
+    setting = Setting.from_name(key) else fail Rejection.bad_request
+    if settings.has(setting) { fail Rejection.duplicate }
+    settings[setting] = value
+  }
+
+  spots = settings.get(:spots) else fail Rejection.bad_request
+  (parse_scoring(settings), spots.parse_digits(10) else fail Rejection.bad_spots)
+}
+
+fn parse_scoring(settings: Map<Setting, Text>) -> Scoring {
+  win = award_for(settings, :win) else fail Rejection.bad_request
+  loss = award_for(settings, :loss) else 0
+  overtime_win = award_for(settings, :ot_win) else win
+  overtime_loss = award_for(settings, :ot_loss) else loss
+  tie = award_for(settings, :tie)
+  if not points.is_in_order(loss, overtime_loss, overtime_win, win, tie) {
+    fail Rejection.bad_scoring
+  }
+
+  Scoring { win, loss, overtime_win, overtime_loss, tie }
+}
+
+// Returns none if the setting was left out.
+fn award_for(settings: Map<Setting, Text>, setting: Setting) -> Award? {
+  word = try settings.get(setting)
+  award = Award.of(parse_hundredths(word)) else fail Rejection.bad_points
+  award
+}
+
+fn parse_team(earlier: [Team], name: Str, total: Str) -> Team {
+  if earlier.size == max_teams { fail Rejection.too_many_teams }
+  if earlier.any(team => team.name == name) { fail Rejection.duplicate }
+  Team {
+    name: parse_name(name),
+    points: Points.of(parse_hundredths(total)) else fail Rejection.bad_points,
+  }
+}
+
+fn parse_game(teams: [Team], name: Str, home_name: Str, away_name: Str) -> Game {
+  home = teams.find_where(team => team.name == home_name) else fail Rejection.unknown_team
+  away = teams.find_where(team => team.name == away_name) else fail Rejection.unknown_team
+  if home == away { fail Rejection.same_team }
+  Game { name: parse_name(name), home, away }
+}
+
+fn parse_name(word: Str) -> Name { Name.of(word) else fail Rejection.bad_name }
+
+fn parse_hundredths(word: Str) -> Int {
+  points.read_hundredths(word) else fail Rejection.bad_points
+}

@@ -1,0 +1,75 @@
+const heading = "LEAGUE spots=1 win=2"
+
+test "a sheet gives the points system, the standings and the games" {
+  parsed = parse("LEAGUE spots=1 win=3 ot_win=2 ot_loss=0.5 tie=1", [
+    "TEAM otters 20.5",
+    "TEAM bears -2",
+    "GAME g1 bears otters",
+  ])
+  expect parsed == League {
+    scoring: Scoring { win: 300, loss: 0, overtime_win: 200, overtime_loss: 50, tie: 100 },
+    spots: 1,
+    teams: [Team { name: "otters", points: 2050 }, Team { name: "bears", points: -200 }],
+    games: [Game { name: "g1", home: 1, away: 0 }],
+  }
+}
+
+test "overtime counts as regulation does, unless the league says otherwise" {
+  expect parse("LEAGUE spots=1 win=3 loss=1", ["TEAM otters 0"]).scoring
+    == Scoring { win: 300, loss: 100, overtime_win: 300, overtime_loss: 100, tie: none }
+}
+
+test "a bad heading is told why" {
+  cases: List<(Text, Rejection)> = [
+    ("win=2", :bad_request),
+    ("spots=1", :bad_request),
+    ("spots=1 win", :bad_request),
+    ("spots=1 win=2 draw=1", :bad_request),
+    ("spots=1 win=2 win=3", :duplicate),
+    ("spots=1 win=2 ot_loss=0.333", :bad_points),
+    ("spots=1 win=1000.01", :bad_points),
+    ("spots=1 win=2 ot_loss=3", :bad_scoring),
+    ("spots=1 win=2 ot_win=3", :bad_scoring),
+    ("spots=1 win=2 loss=1 tie=0", :bad_scoring),
+    ("spots=0 win=2", :bad_spots),
+    ("spots=2 win=2", :bad_spots),
+    ("spots=-1 win=2", :bad_spots),
+  ]
+  (settings, reason) = cases[each(0..cases.size)]
+  expect parse("LEAGUE {settings}", ["TEAM otters 0"]) fails BadLine { number: 1, reason }
+}
+
+test "a bad line is told why, and where it is" {
+  cases: List<(Text, Rejection)> = [
+    ("", :bad_request),
+    ("TEAM ice hogs 3", :bad_request),
+    ("TEAM a,b 3", :bad_name),
+    ("TEAM otters 3", :duplicate),
+    ("TEAM hogs 1000000.01", :bad_points),
+    ("GAME g1 bears otters", :duplicate),
+    ("GAME g:2 bears otters", :bad_name),
+    ("GAME g2 bears hogs", :unknown_team),
+    ("GAME g2 bears bears", :same_team),
+  ]
+  (line, reason) = cases[each(0..cases.size)]
+  expect parse(heading, [
+    "TEAM otters 0",
+    "TEAM bears 0",
+    "GAME g1 otters bears",
+    line,
+  ]) fails BadLine { number: 5, reason }
+}
+
+test "a league has room for 64 teams and 4,000 games" {
+  lines = List.filled_by(64, i => "TEAM t{i} 0") + List.filled_by(4_000, i => "GAME g{i} t0 t63")
+  expect parse(heading, lines) succeeds
+  expect parse(heading, lines + ["TEAM more 0"]) fails BadLine {
+    number: 4_066,
+    reason: :too_many_teams,
+  }
+
+  expect parse(heading, lines + ["GAME more t0 t1"]) fails BadLine {
+    number: 4_066,
+    reason: :too_many_games,
+  }
+}
