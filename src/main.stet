@@ -1,11 +1,12 @@
 // playoffs --listen HOST:PORT [--data DIR]
 //
 // Works out which of a league's teams have clinched a playoff spot, and which are eliminated.
-// README.md describes the protocol.
+// README.md describes the protocol. TOKENS lists the league's officials, as name:token pairs.
 import cli
 import net
 import system
 import tasks
+import server/config
 import server/listener
 import server/saved_state
 import ./state { database }
@@ -16,14 +17,14 @@ data Options is cli.Cli {
   data: cli.File?,      // the folder that holds the league (data by default)
 }
 
-fn serve(options: Options) {
+fn serve(options: Options, tokens: config.Tokens) {
   address = options.listen
   has_listened = listener.serve(
     address.host,
     address.port,
     talk.options,
     port => Console.line("listening on {address.line_with_port(port)}"),
-    connection => talk.handle_connection(edit connection),
+    connection => talk.handle_connection(edit connection, tokens),
     talk.send_goodbye,
   )
   if not has_listened { tasks.quit(1) }
@@ -32,8 +33,9 @@ fn serve(options: Options) {
 fn main() {
   system.private_file_modes()  // so that this machine's other users can't read what it saves
   options = cli.read<Options>("playoffs")
+  tokens = config.tokens_from_env("TOKENS")
   data: Path = options.data?.path() else "data"
   with saved_state.Store = database.open_in(data, saved_state.Options {}) {
-    database.upkeep().run(() => serve(options))
+    database.upkeep().run(() => serve(options, tokens))
   }
 }

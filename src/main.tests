@@ -3,6 +3,8 @@ import server/scenarios { write_bytes }
 
 with scenarios
 
+const token = "a-token-for-the-tests"
+
 const town = """
   LEAGUE spots=2 win=2 ot_loss=1
   TEAM bears 30
@@ -15,9 +17,15 @@ const town = """
   END
   """
 
+// Starts the server, and signs in the connection named "official".
 fn with_server(scenario: fn()) {
-  scenarios.run(main, settings: ["--listen", "127.0.0.1:8090"], scenario)
+  scenarios.run(main, settings: ["--listen", "127.0.0.1:8090", "TOKENS=ann:{token}"], () => {
+    sign_in("official")
+    scenario()
+  })
 }
+
+fn sign_in(connection: Str) { expect send(connection, "AUTH {token}") == "OK" }
 
 // Sends a request on the named connection, which stays open. Returns what arrives in reply.
 fn send(connection: Str, request: Str) -> Text {
@@ -44,6 +52,15 @@ test "a line or a sheet that goes on too long closes the connection" {
     request = each("A".repeat(300), "LEAGUE spots=1 win=2\n" + "TEAM a 0\n".repeat(5_000))
     reply = write_bytes("official", request, 1s)
     expect reply.bytes() == "ERR too_long\n"
+    expect reply.is_closed()
+  })
+}
+
+test "only an official can change the league" {
+  with_server(() => {
+    request = each(town, "AUTH a-guess-at-the-token\n{town}")
+    reply = write_bytes("fan", "{request}\n", 1s)
+    expect reply.bytes() == "ERR denied\n"
     expect reply.is_closed()
   })
 }

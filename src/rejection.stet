@@ -2,6 +2,8 @@
 pub type Rejection =
   | unknown_command
   | bad_request  // The words don't have the command's form.
+  | denied       // The token is wrong, or the command needs one and none was given.
+  | try_later    // There have been too many wrong tokens.
   | bad_name
   | bad_points   // They're malformed, out of range, or have more than two decimal places.
   | bad_scoring  // Some result is worth more than a better one.
@@ -11,3 +13,7 @@ pub type Rejection =
   | same_team  // A team would play itself.
   | too_many_teams
   | too_many_games
+
+// Whether the server hangs up after this. The client may be speaking another protocol, or guessing
+// tokens, so its later lines mustn't run as commands.
+pub fn Rejection.ends_connection(self) -> Bool { self is :unknown_command | :denied | :try_later }

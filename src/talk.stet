@@ -1,6 +1,8 @@
 // Handles one connection: it reads each request, carries it out, and sends the reply.
 import error
 import net
+import server/auth_throttle
+import server/config
 import server/listener
 import server/rules
 import ./rejection { Rejection }
@@ -15,14 +17,17 @@ pub const options: listener.Options = listener.Options {
   files_per_connection: 0,
 }
 
-pub fn handle_connection(edit connection: listener.Connection) {
+type Session { is_official: Bool = false }
+
+pub fn handle_connection(edit connection: listener.Connection, tokens: config.Tokens) {
+  var session = Session {}
   loop {
     connection.mark_idle()  // A shutdown doesn't wait for a connection that is between requests.
     line = connection.read_line(max_line_size).utf8_lossy()
-    reply = respond(edit connection, line) catch e {
+    reply = session.respond(edit connection, line, tokens) catch e {
       match e {
-        // The client may be speaking another protocol, so its later lines mustn't run as commands.
-        Rejection(:unknown_command) => return connection.send("ERR unknown_command\n")
+        Rejection(reason) if reason.ends_connection() =>
+          return connection.send("ERR {reason.name}\n")
         Rejection(reason) => "ERR {reason.name}"
         BadLine(bad) => "ERR {bad.reason.name} line={bad.number}"
         listener.EndReason(reason) => fail reason
@@ -37,15 +42,35 @@ pub fn handle_connection(edit connection: listener.Connection) {
   }
 }
 
-fn respond(edit connection: listener.Connection, line: Str) -> Text {
+fn Session.respond(
+  edit self,
+  edit connection: listener.Connection,
+  line: Str,
+  tokens: config.Tokens,
+) -> Text {
   match line.words().list() {
+    ["AUTH", token] => {
+      match auth_throttle.verify_token_text(connection.socket, token, tokens) {
+        :valid(_) => @is_official = true
+        :invalid => fail Rejection.denied
+        :try_later => fail Rejection.try_later
+      }
+
+      "OK"
+    }
     ["LEAGUE", ..] => {
+      @check_official()
       league = sheet.parse(line, read_until_end(edit connection))
       database.change(rules.no_caller(), (state, _) => state.set_league(league))
       "OK"
     }
+    ["AUTH", ..] => fail Rejection.bad_request
     else => fail Rejection.unknown_command
   }
+}
+
+fn Session.check_official(self) {
+  if not @is_official { fail Rejection.denied }
 }
 
 // Reads the rest of a sheet.
