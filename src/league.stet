@@ -1,5 +1,5 @@
 // What the league supplies: its points system, its standings and the games that remain.
-import ./points { Points, Scoring }
+import ./points { Awards, Points, Scoring }
 
 pub const max_teams = 64
 pub const max_games = 4_000
@@ -24,3 +24,36 @@ pub data League {
   where 1 <= spots <= teams.size <= max_teams,
     games.size <= max_games,
     every game in games { game.home < teams.size and game.away < teams.size }
+
+pub spec fn Game.share(self, team: Int, awards: Awards) -> Int {
+  if team == @home { awards.home } else if team == @away { awards.away } else { 0 }
+}
+
+// A team's points, given the awards from each game.
+pub spec fn League.total(self, team: Int, awards: [Awards]) -> Int {
+  require 0 <= team < @teams.size, awards.size == @games.size
+
+  @teams[team].points + range_list(0, @games.size).sum(at => @games[at].share(team, awards[at]))
+}
+
+// Returns every team's points, given the awards from each game.
+pub fn League.tally(self, awards: [Awards]) -> List<Int> {
+  require awards.size == @games.size
+  claim result.size == @teams.size
+  claim every team in 0..@teams.size { result[team] == @total(team, awards) }
+
+  var totals: List<Int> = @teams.map(team => Int(team.points))
+  for at, game in @games {
+    invariant totals.size == @teams.size
+    invariant every team in 0..@teams.size {
+      totals[team]
+        == @teams[team].points
+          + range_list(0, at).sum(done => @games[done].share(team, awards[done]))
+    }
+
+    totals[game.home] += awards[at].home
+    totals[game.away] += awards[at].away
+  }
+
+  totals
+}

@@ -1,5 +1,6 @@
 // These tests run the real main on a simulated network, disk and clock.
-import server/scenarios { write_bytes }
+import tasks
+import server/scenarios { power_loss, start, write_bytes }
 
 with scenarios
 
@@ -32,6 +33,13 @@ fn send(connection: Str, request: Str) -> Text {
   write_bytes(connection, "{request}\n", 10s).bytes().utf8_lossy().trim_end()
 }
 
+fn with_town(scenario: fn()) {
+  with_server(() => {
+    expect send("official", town) == "OK"
+    scenario()
+  })
+}
+
 test "a sheet gets one reply, and a bad one leaves the connection open" {
   with_server(() => {
     expect send("official", town.replace("g2 bears", "g2 beers")) == "ERR unknown_team line=7"
@@ -58,9 +66,81 @@ test "a line or a sheet that goes on too long closes the connection" {
 
 test "only an official can change the league" {
   with_server(() => {
-    request = each(town, "AUTH a-guess-at-the-token\n{town}")
+    request = each(town, "FINAL g1 3 2", "AUTH a-guess-at-the-token\n{town}")
     reply = write_bytes("fan", "{request}\n", 1s)
     expect reply.bytes() == "ERR denied\n"
     expect reply.is_closed()
+  })
+}
+
+test "a final score moves the standings, and survives a power failure" {
+  with_town(() => {
+    expect send("official", "FINAL g1 2 3 OT") == "OK"
+    power_loss()
+    start([])
+    expect send("fan", "SHOW") == """
+      LEAGUE spots=2 win=2 loss=0 ot_win=2 ot_loss=1
+      TEAM bears 30
+      TEAM otters 21
+      TEAM hawks 21
+      TEAM wolves 10
+      GAME g2 bears otters
+      GAME g3 hawks wolves
+      END
+      """
+  })
+}
+
+test "a rejected score is told why, and changes nothing" {
+  with_server(() => {
+    expect send("official", "FINAL g1 3 2\nSHOW") == "ERR no_league\nERR no_league"
+    expect send("official", "{town}\nFINAL g1 3 2") == "OK\nOK"
+    before = send("fan", "SHOW")
+    for (request, reason) in [
+      ("FINAL", "bad_request"),
+      ("FINAL g2 3", "bad_request"),
+      ("FINAL g2 3 -2", "bad_request"),
+      ("FINAL g2 3 2 late", "bad_request"),
+      ("FINAL g9 3 2", "unknown_game"),
+      ("FINAL g2 2 2", "no_ties"),
+      ("FINAL g1 2 3", "already_final"),
+    ] {
+      expect send("official", request) == "ERR {reason}"
+    }
+
+    expect send("fan", "SHOW") == before
+  })
+}
+
+test "when two officials report different winners at once, only one counts" {
+  with_town(() => {
+    sign_in("other")
+    replies = simulate(only: [], () => {
+      tasks.map(
+        [("official", "3 2"), ("other", "2 3")],
+        ((name, score)) => send(name, "FINAL g1 {score}"),
+      )
+    })
+
+    expect replies.sorted() == ["ERR already_final", "OK"]
+
+    standings = if replies[0] == "OK" {
+      "otters 22\nTEAM hawks 19"
+    } else {
+      "otters 20\nTEAM hawks 21"
+    }
+
+    expect send("fan", "SHOW").contains(standings)
+  })
+}
+
+test "whatever fails, a confirmed score is kept, and sending it again counts it once" {
+  with_town(() => {
+    reply = simulate(() => send("official", "FINAL g1 3 2"))
+    if reply == "OK" { expect send("fan", "SHOW").contains("TEAM otters 22\n") }
+
+    sign_in("retry")
+    expect send("retry", "FINAL g1 3 2") == "OK"
+    expect send("fan", "SHOW").contains("TEAM otters 22\n")
   })
 }

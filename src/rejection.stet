@@ -13,6 +13,10 @@ pub type Rejection =
   | same_team  // A team would play itself.
   | too_many_teams
   | too_many_games
+  | no_league  // No league has been supplied yet.
+  | unknown_game
+  | no_ties        // The score is level, and the league's games can't end that way.
+  | already_final  // The game has a different outcome already.
 
 // Whether the server hangs up after this. The client may be speaking another protocol, or guessing
 // tokens, so its later lines mustn't run as commands.

@@ -2,6 +2,7 @@
 import ./league { Game, League, Name, Team, max_games, max_teams }
 import ./points { Award, Points, Scoring }
 import ./rejection { Rejection }
+import ./season { Season }
 
 pub const max_lines = 1 + max_teams + max_games
 
@@ -88,4 +89,29 @@ fn parse_name(word: Str) -> Name { Name.of(word) else fail Rejection.bad_name }
 
 fn parse_hundredths(word: Str) -> Int {
   points.read_hundredths(word) else fail Rejection.bad_points
+}
+
+// Writes the season as it stands: each team's points so far, and the games that are still to play.
+pub fn write(season: Season) -> Text {
+  League { scoring, spots, teams, games } = season.league
+  var sheet = "LEAGUE spots={spots} {write_scoring(scoring)}\n"
+  for team, total in season.standings() {
+    sheet.add("TEAM {teams[team].name} {points.text(total)}\n")
+  }
+
+  for at, game in games {
+    if season.finals[at] is none {
+      sheet.add("GAME {game.name} {teams[game.home].name} {teams[game.away].name}\n")
+    }
+  }
+
+  sheet + "END"
+}
+
+fn write_scoring(scoring: Scoring) -> Text {
+  var text = "win={points.text(scoring.win)} loss={points.text(scoring.loss)}"
+  text.add(" ot_win={points.text(scoring.overtime_win)}")
+  text.add(" ot_loss={points.text(scoring.overtime_loss)}")
+  if scoring.tie is some(tie) { text.add(" tie={points.text(tie)}") }
+  text
 }

@@ -73,3 +73,9 @@ test "a league has room for 64 teams and 4,000 games" {
     reason: :too_many_games,
   }
 }
+
+test "a sheet is written as it's read" {
+  first = "LEAGUE spots=1 win=3 loss=-1 ot_win=2 ot_loss=0.5 tie=1"
+  lines: List<Text> = ["TEAM otters 20.5", "TEAM bears 0", "GAME g1 bears otters"]
+  expect write(Season(parse(first, lines))) == "{first}\n{lines.join("\n")}\nEND"
+}

@@ -5,6 +5,7 @@ import server/auth_throttle
 import server/config
 import server/listener
 import server/rules
+import ./points { Outcome }
 import ./rejection { Rejection }
 import ./sheet { BadLine }
 import ./state { database }
@@ -48,7 +49,8 @@ fn Session.respond(
   line: Str,
   tokens: config.Tokens,
 ) -> Text {
-  match line.words().list() {
+  words = line.words().list()
+  match words {
     ["AUTH", token] => {
       match auth_throttle.verify_token_text(connection.socket, token, tokens) {
         :valid(_) => @is_official = true
@@ -64,7 +66,14 @@ fn Session.respond(
       database.change(rules.no_caller(), (state, _) => state.set_league(league))
       "OK"
     }
-    ["AUTH", ..] => fail Rejection.bad_request
+    ["FINAL", game, ..] => {
+      @check_official()
+      outcome = parse_score(words[2..])
+      database.change(rules.no_caller(), (state, _) => state.record_final(game, outcome))
+      "OK"
+    }
+    ["SHOW"] => sheet.write(database.state().season())
+    ["AUTH" | "FINAL" | "SHOW", ..] => fail Rejection.bad_request
     else => fail Rejection.unknown_command
   }
 }
@@ -72,6 +81,16 @@ fn Session.respond(
 fn Session.check_official(self) {
   if not @is_official { fail Rejection.denied }
 }
+
+fn parse_score(words: [Str]) -> Outcome {
+  match words {
+    [home, away] => points.outcome_of(parse_goals(home), parse_goals(away), false)
+    [home, away, "OT"] => points.outcome_of(parse_goals(home), parse_goals(away), true)
+    else => fail Rejection.bad_request
+  }
+}
+
+fn parse_goals(word: Str) -> Int { word.parse_digits(10) else fail Rejection.bad_request }
 
 // Reads the rest of a sheet.
 fn read_until_end(edit connection: listener.Connection) -> List<Text> {

@@ -1,0 +1,51 @@
+// A league, and the final scores that have come in since its standings were supplied. A game keeps
+// its position once it's played, so a list of results means the same before and after a score.
+import server/store
+import ./league { League }
+import ./points { Award, Awards, Outcome }
+import ./rejection { Rejection }
+
+pub type Season {
+  pub readonly league: League,
+  // There's one for each game, which is none until it's played.
+  pub readonly finals: List<Outcome?>,
+}
+  where finals.size == league.games.size,
+    every final in finals { league.scoring.allows(final else :home) }
+
+pub Season is store.Row
+
+pub fn Season.new(take league: League) -> Season {
+  finals = List<Outcome?>.filled(league.games.size, none)
+  Season { league, finals }
+}
+
+// Returns false if the game already had this outcome, so that a score is safe to send again.
+pub fn Season.record(edit self, game: Size, outcome: Outcome) -> Bool fails Rejection {
+  require game < @finals.size
+
+  // **Scores.** A game's first score is accepted, and nothing ever changes it or another game's.
+  claim succeeds
+    == (@league.scoring.allows(outcome) and (old @finals[game] else outcome) == outcome)
+  claim @league == old @league
+  claim @finals == if succeeds { (old @finals).with_item_at(game, outcome) } else { old @finals }
+
+  if not @league.scoring.allows(outcome) { fail Rejection.no_ties }
+  if @finals[game] is some(earlier) {
+    if earlier != outcome { fail Rejection.already_final }
+    return false
+  }
+
+  @finals[game] = outcome
+  true
+}
+
+// Returns every team's points, if each game that's left is worth `unplayed` to both of its teams.
+pub fn Season.standings(self, unplayed: Award = 0) -> List<Int> {
+  @league.tally(@finals.map(final => @awards(final, unplayed)))
+}
+
+fn Season.awards(self, final: Outcome?, unplayed: Award) -> Awards {
+  outcome = final else return Awards { home: unplayed, away: unplayed }
+  @league.scoring.awards(outcome)
+}

@@ -1,0 +1,24 @@
+import ./fixtures
+
+test "a score is counted once, however often it's sent" {
+  var season = fixtures.town()
+  expect season.record(0, :away_ot)
+  expect not season.record(0, :away_ot)
+  expect season.standings() == [3000, 2100, 2100, 1000]
+}
+
+test "a score can't be changed, and a tie needs a league that has them" {
+  var season = fixtures.town()
+  expect season.record(1, :tie) fails :no_ties
+  expect season.record(1, :home)
+  expect season.record(1, :home_ot) fails :already_final
+  expect season.standings() == [3200, 2000, 1900, 1000]
+}
+
+test "tenths of a point add up exactly" {
+  games = List.filled_by(30, i => "GAME g{i} a b").join("\n")
+  var season = fixtures.season_of("spots=1 win=0.2 ot_loss=0.1", "TEAM a 0\nTEAM b 3\n{games}")
+  for game in 0..30 { _ = season.record(game, :home_ot) }
+
+  expect season.standings() == [600, 600]
+}
