@@ -1,4 +1,6 @@
 // Leagues for the other tests.
+import random
+import ./points { Outcome }
 import ./season { Season }
 import ./sheet
 
@@ -25,4 +27,45 @@ pub fn town() -> Season {
       GAME g3 hawks wolves
       """,
   )
+}
+
+// The systems that leagues use, and a few that none would.
+pub const systems: List<Text> = [
+  "win=2 ot_loss=1",
+  "win=3 ot_win=2 ot_loss=1",
+  "win=2 tie=1",
+  "win=2",
+  "win=3 tie=1",
+  "win=3 ot_win=2",
+  "win=2 ot_loss=0.5 tie=1",
+  "win=3 loss=1 ot_loss=2",
+  "win=2 loss=-1 ot_win=0 ot_loss=-0.5 tie=2",
+  "win=1 loss=1",
+]
+
+// Two to seven teams within a few points of each other, with up to five games left.
+pub fn close_race(seed: Int) -> Season {
+  var rng = random.new(seed)
+  (teams, played, left) = (2 + rng.below(6), rng.below(3), rng.below(6))
+  step = [50, 100, 100][rng.below(3)]
+  var lines = List.filled_by(teams, i => "TEAM t{i} {points.text(step * rng.below(5))}")
+  for game in 0..played + left {
+    home = rng.below(teams)
+    lines.push("GAME g{game} t{home} t{(home + 1 + rng.below(teams - 1)) % teams}")
+  }
+
+  settings = "spots={1 + rng.below(teams)} {systems[rng.below(systems.size)]}"
+  var season = season_of(settings, lines.join("\n"))
+  for _ in 0..played { play_a_game(edit season, edit rng) }
+
+  season
+}
+
+// Gives a random score to a random game that's left.
+pub fn play_a_game(edit season: Season, edit rng: random.Rng) {
+  left = List.filled_by(season.finals.size, at => at).filter(at => season.finals[at] is none)
+  outcomes = Outcome.all.filter(outcome => season.league.scoring.allows(outcome))
+  _ = season.record(left[rng.below(left.size)], outcomes[rng.below(outcomes.size)]) catch reason {
+    panic("the score was rejected: {reason.name}")
+  }
 }

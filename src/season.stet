@@ -40,12 +40,22 @@ pub fn Season.record(edit self, game: Size, outcome: Outcome) -> Bool fails Reje
   true
 }
 
-// Returns every team's points, if each game that's left is worth `unplayed` to both of its teams.
+// A team's points, if each game that's left is worth `unplayed` to both of its teams.
+pub spec fn Season.total(self, team: Int, unplayed: Award) -> Int {
+  require 0 <= team < @league.teams.size
+
+  @league.total(team, @finals.map(final => @awards(final, unplayed)))
+}
+
+// Returns that total for every team. By default, it's the points so far.
 pub fn Season.standings(self, unplayed: Award = 0) -> List<Int> {
+  claim result.size == @league.teams.size
+  claim every team in 0..result.size { result[team] == @total(team, unplayed) }
+
   @league.tally(@finals.map(final => @awards(final, unplayed)))
 }
 
-fn Season.awards(self, final: Outcome?, unplayed: Award) -> Awards {
+pub fn Season.awards(self, final: Outcome?, unplayed: Award) -> Awards {
   outcome = final else return Awards { home: unplayed, away: unplayed }
   @league.scoring.awards(outcome)
 }

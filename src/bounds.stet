@@ -1,0 +1,96 @@
+// The quick ways to answer a question, which take one pass over the games.
+import ./points { Outcome }
+import ./questions {
+  Question, Results, can_end_with, check_example, final_points, final_table, is_at_goal, is_example,
+  is_impossible, reaches_goal,
+}
+import ./season { Season }
+
+// Returns true if the goal is out of reach even when the team wins all of its games and its rivals
+// all lose theirs. For `:miss`, it's the other way around.
+pub fn rules_out(season: Season, question: Question) -> Bool {
+  require question.team < season.league.teams.size
+  claim if result { is_impossible(season, question) }
+
+  scoring = season.league.scoring
+  (own, rivals) = if question.goal is :miss {
+    (scoring.loss, scoring.win)
+  } else {
+    (scoring.win, scoring.loss)
+  }
+
+  var best_case = season.standings(unplayed: rivals)
+  best_case[question.team] = season.standings(unplayed: own)[question.team]
+  prove every results: Results {
+    if is_example(season, question, results) {
+      is_at_goal(best_case, season.league.spots, question)
+    }
+  } by {
+    if is_example(season, question, results) {
+      prove every team in 0..best_case.size {
+        season.total(team, scoring.loss)
+          <= final_points(season.league, results, team)
+          <= season.total(team, scoring.win)
+      } by {
+        ends_within_bounds(season, results, team)
+      }
+
+      a_better_table_is_at_goal(
+        final_table(season.league, results),
+        best_case,
+        season.league.spots,
+        question,
+      )
+    }
+  }
+
+  not reaches_goal(best_case, season.league.spots, question)
+}
+
+// Tries the obvious results. The team wins all of its games, or for `:miss` loses them, and every
+// other game goes to whoever has fewer points by then.
+pub fn obvious_example(season: Season, question: Question) -> Results? {
+  require question.team < season.league.teams.size
+  claim if result is some(results) { is_example(season, question, results) }
+
+  var totals = season.standings(), results = Results()
+  for at, game in season.league.games {
+    if season.finals[at] is some(final) {
+      results.push(final)
+      continue
+    }
+
+    home_wins = if question.team == game.home or question.team == game.away {
+      (question.team == game.home) != (question.goal is :miss)
+    } else {
+      totals[game.home] <= totals[game.away]
+    }
+
+    outcome: Outcome = if home_wins { :home } else { :away }
+    awards = season.league.scoring.awards(outcome)
+    totals[game.home] += awards.home
+    totals[game.away] += awards.away
+    results.push(outcome)
+  }
+
+  if check_example(season, question, results) { results } else { none }
+}
+
+proof fn ends_within_bounds(season: Season, results: [Outcome], team: Int) {
+  require can_end_with(season, results), 0 <= team < season.league.teams.size
+  claim season.total(team, season.league.scoring.loss) <= final_points(season.league, results, team)
+  claim final_points(season.league, results, team) <= season.total(team, season.league.scoring.win)
+}
+
+proof fn a_better_table_is_at_goal(table: [Int], better: [Int], spots: Int, question: Question) {
+  require question.team < table.size, better.size == table.size, is_at_goal(table, spots, question)
+  require every team in 0..table.size {
+    if (team == question.team) != (question.goal is :miss) {
+      better[team] >= table[team]
+    } else {
+      better[team] <= table[team]
+    }
+  }
+
+  claim is_at_goal(better, spots, question)
+}
