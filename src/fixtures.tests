@@ -56,16 +56,17 @@ pub fn close_race(seed: Int) -> Season {
 
   settings = "spots={1 + rng.below(teams)} {systems[rng.below(systems.size)]}"
   var season = season_of(settings, lines.join("\n"))
-  for _ in 0..played { play_a_game(edit season, edit rng) }
+  for _ in 0..played {
+    (game, outcome) = next_score(season, edit rng)
+    _ = season.record(game, outcome) catch reason { panic("a score was rejected: {reason.name}") }
+  }
 
   season
 }
 
-// Gives a random score to a random game that's left.
-pub fn play_a_game(edit season: Season, edit rng: random.Rng) {
+// Picks a game that's left, and an outcome for it.
+pub fn next_score(season: Season, edit rng: random.Rng) -> (Size, Outcome) {
   left = List.filled_by(season.finals.size, at => at).filter(at => season.finals[at] is none)
   outcomes = Outcome.all.filter(outcome => season.league.scoring.allows(outcome))
-  _ = season.record(left[rng.below(left.size)], outcomes[rng.below(outcomes.size)]) catch reason {
-    panic("the score was rejected: {reason.name}")
-  }
+  (left[rng.below(left.size)], outcomes[rng.below(outcomes.size)])
 }

@@ -59,3 +59,20 @@ pub fn Season.awards(self, final: Outcome?, unplayed: Award) -> Awards {
   outcome = final else return Awards { home: unplayed, away: unplayed }
   @league.scoring.awards(outcome)
 }
+
+// Whether this is the earlier season, with perhaps some more scores.
+pub fn Season.follows(self, earlier: Season) -> Bool {
+  if @league != earlier.league { return false }
+  for game, final in earlier.finals {
+    if final is not none and @finals[game] != final { return false }
+  }
+
+  true
+}
+
+// Returns the results, with the real outcome in place for each game that has been played.
+pub fn Season.with_finals(self, results: [Outcome]) -> List<Outcome> {
+  require results.size == @finals.size
+
+  List.filled_by(results.size, game => @finals[game] else results[game])
+}

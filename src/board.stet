@@ -1,0 +1,120 @@
+// What's known about every team's questions, and how that carries over when a score comes in.
+import ./bounds
+import ./points { Outcome }
+import ./questions { Goal, Question, Results, check_example, is_example, is_impossible }
+import ./rejection { Rejection }
+import ./season { Season }
+
+// How a question was shown to have no example.
+pub type Method = bounds | search
+
+pub type Answer = yes(Results) | no(Method) | searching | undecided
+
+pub spec fn is_right(season: Season, question: Question, answer: Answer) -> Bool {
+  match answer {
+    :yes(results) => is_example(season, question, results)
+    :no(_) => is_impossible(season, question)
+    :searching | :undecided => true
+  }
+}
+
+pub data Entry { question: Question, answer: Answer }
+
+pub type Board { pub readonly season: Season, pub readonly entries: List<Entry> }
+  // **Evidence.** Every answer on the board is right for the season as it stands.
+  claim every entry in @entries {
+    entry.question.team < @season.league.teams.size
+      and is_right(@season, entry.question, entry.answer)
+  }
+
+pub fn Board.new(take season: Season) -> Board {
+  var entries = List<Entry>()
+  for team in 0..season.league.teams.size {
+    for goal in Goal.all {
+      question = Question { team, goal }
+      entries.push(Entry { question, answer: first_answer(season, question) })
+    }
+  }
+
+  Board { season, entries }
+}
+
+pub fn Board.answer(self, question: Question) -> Answer {
+  claim is_right(@season, question, result)
+
+  entry = @entries.first_where(entry => entry.question == question)
+    else panic("each of the league's teams has all three questions")
+  entry.answer
+}
+
+// Returns the board after a final score, or none if the game already had that outcome.
+pub fn Board.after_final(self, game: Size, outcome: Outcome) -> Board? fails Rejection {
+  require game < @season.finals.size
+
+  // **Restarts.** A score leaves an answer in place unless it spoils that answer's evidence.
+  claim if succeeds and result is some(next) {
+    next.entries.size == @entries.size and every at, entry in @entries {
+      next.entries[at].question == entry.question
+        and is_kept_unless_spoiled(
+          next.season,
+          entry.question,
+          entry.answer,
+          next.entries[at].answer,
+        )
+    }
+  }
+
+  var season = copy @season
+  if not season.record(game, outcome) { return none }
+
+  entries = @entries.map(entry => {
+    Entry { ..entry, answer: carry_over(@season, season, entry.question, entry.answer) }
+  })
+
+  Board { season, entries }
+}
+
+// Answers a question at once if that's easy, and otherwise leaves it to a search.
+fn first_answer(season: Season, question: Question) -> Answer {
+  require question.team < season.league.teams.size
+  claim is_right(season, question, result)
+
+  if bounds.rules_out(season, question) { return :no(:bounds) }
+  if bounds.obvious_example(season, question) is some(results) { :yes(results) } else { :searching }
+}
+
+// A score can't spoil a no, since it only takes endings away. It spoils an example if that stops
+// working once the real outcome is put in.
+spec fn is_kept_unless_spoiled(
+  season: Season,
+  question: Question,
+  before: Answer,
+  after: Answer,
+) -> Bool {
+  match before {
+    :no(_) => after == before
+    :yes(results) => results.size == season.finals.size
+      and if is_example(season, question, season.with_finals(results)) {
+        after is :yes(kept) and kept == season.with_finals(results)
+      }
+    :searching | :undecided => true
+  }
+}
+
+fn carry_over(earlier: Season, season: Season, question: Question, answer: Answer) -> Answer {
+  require question.team < season.league.teams.size
+  proved require season.follows(earlier) and is_right(earlier, question, answer)
+  claim is_right(season, question, result)
+  claim is_kept_unless_spoiled(season, question, answer, result)
+
+  match answer {
+    :no(_) => return answer
+    :yes(results) => {
+      updated = season.with_finals(results)
+      if check_example(season, question, updated) { return :yes(updated) }
+    }
+    :searching | :undecided => {}
+  }
+
+  first_answer(season, question)
+}
