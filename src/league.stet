@@ -25,6 +25,8 @@ pub data League {
     games.size <= max_games,
     every game in games { game.home < teams.size and game.away < teams.size }
 
+pub fn League.find_team(self, name: Str) -> Size? { @teams.find_where(team => team.name == name) }
+
 pub spec fn Game.share(self, team: Int, awards: Awards) -> Int {
   if team == @home { awards.home } else if team == @away { awards.away } else { 0 }
 }

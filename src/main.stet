@@ -8,6 +8,7 @@ import system
 import tasks
 import server/config
 import server/listener
+import server/rules
 import server/saved_state
 import ./state { database }
 import ./talk
@@ -36,6 +37,7 @@ fn main() {
   tokens = config.tokens_from_env("TOKENS")
   data: Path = options.data?.path() else "data"
   with saved_state.Store = database.open_in(data, saved_state.Options {}) {
+    database.change(rules.no_caller(), (state, _) => state.restore_board())
     database.upkeep().run(() => serve(options, tokens))
   }
 }

@@ -144,3 +144,15 @@ test "whatever fails, a confirmed score is kept, and sending it again counts it 
     expect send("fan", "SHOW").contains("TEAM otters 22\n")
   })
 }
+
+test "an easy question is answered at once, and again after a restart" {
+  with_town(() => {
+    expect send("fan", "ASK beers") == "ERR unknown_team"
+    expect send("official", "FINAL g1 3 2\nFINAL g2 0 1") == "OK\nOK"
+    expect send("fan", "ASK otters") == "CALL otters clinched by=bounds through=g3:away"
+
+    power_loss()
+    start([])
+    expect send("another-fan", "ASK hawks") == "CALL hawks eliminated by=bounds"
+  })
+}

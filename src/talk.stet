@@ -9,6 +9,7 @@ import ./points { Outcome }
 import ./rejection { Rejection }
 import ./sheet { BadLine }
 import ./state { database }
+import ./verdict
 
 const max_line_size = 256
 
@@ -72,8 +73,13 @@ fn Session.respond(
       database.change(rules.no_caller(), (state, _) => state.record_final(game, outcome))
       "OK"
     }
-    ["SHOW"] => sheet.write(database.state().season())
-    ["AUTH" | "FINAL" | "SHOW", ..] => fail Rejection.bad_request
+    ["SHOW"] => sheet.write(database.state().board().season)
+    ["ASK", name] => {
+      board = database.state().board()
+      team = board.season.league.find_team(name) else fail Rejection.unknown_team
+      verdict.write(board.season, team, verdict.of(board, team))
+    }
+    ["AUTH" | "FINAL" | "SHOW" | "ASK", ..] => fail Rejection.bad_request
     else => fail Rejection.unknown_command
   }
 }

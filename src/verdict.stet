@@ -1,0 +1,79 @@
+// What a team is told, put together from the answers to its three questions.
+import ./board { Board, Method }
+import ./points { Outcome }
+import ./questions { Question, Results, can_end_with, is_example, is_impossible }
+import ./season { Season }
+
+// A team whose verdict isn't settled may still have results that put it through.
+pub type Verdict =
+  | clinched(method: Method, through: Results)
+  | alive(through: Results, miss: Results)
+  | tiebreak(method: Method, level: Results)
+  | eliminated(method: Method)
+  | searching(through: Results?)
+  | undecided(through: Results?)
+
+pub spec fn is_true(season: Season, team: Size, verdict: Verdict) -> Bool {
+  through = Question { team, goal: :through }
+  level = Question { team, goal: :level }
+  miss = Question { team, goal: :miss }
+  match verdict {
+    :clinched(_, results) => is_example(season, through, results) and every ending: Results {
+      if can_end_with(season, ending) { is_example(season, through, ending) }
+    }
+    :alive(good, bad) => is_example(season, through, good) and is_example(season, miss, bad)
+    :tiebreak(_, results) => is_example(season, level, results) and is_impossible(season, through)
+    :eliminated(_) => is_impossible(season, level) and is_impossible(season, through)
+    :searching(found) | :undecided(found) => if found is some(results) {
+      is_example(season, through, results)
+    }
+  }
+}
+
+pub fn of(board: Board, team: Size) -> Verdict {
+  require team < board.season.league.teams.size
+
+  // **Verdicts.** Whatever a team is told is true of the season as it stands.
+  claim is_true(board.season, team, result)
+
+  through = board.answer(Question { team, goal: :through })
+  level = board.answer(Question { team, goal: :level })
+  miss = board.answer(Question { team, goal: :miss })
+  match (through, level, miss) {
+    (_, :no(method), _) => :eliminated(method)
+    (:yes(good), _, :no(method)) => :clinched(method, good)
+    (:yes(good), _, :yes(bad)) => :alive(good, bad)
+    (:yes(good), _, :searching) => :searching(good)
+    (:yes(good), _, :undecided) => :undecided(good)
+    (:no(method), :yes(results), _) => :tiebreak(method, results)
+    (:searching, _, _) | (_, :searching, _) => :searching(none)
+    (:undecided, _, _) | (_, :undecided, _) => :undecided(none)
+  }
+}
+
+pub fn write(season: Season, team: Size, verdict: Verdict) -> Text {
+  words: Text = match verdict {
+    :clinched(method, through) =>
+      "clinched by={method.name} through={write_results(season, through)}"
+    :alive(through, miss) =>
+      "alive through={write_results(season, through)} miss={write_results(season, miss)}"
+    :tiebreak(method, level) => "tiebreak by={method.name} level={write_results(season, level)}"
+    :eliminated(method) => "eliminated by={method.name}"
+    :searching(some(through)) => "searching through={write_results(season, through)}"
+    :undecided(some(through)) => "undecided through={write_results(season, through)}"
+    :searching(none) => "searching"
+    :undecided(none) => "undecided"
+  }
+
+  "CALL {season.league.teams[team].name} {words}"
+}
+
+// Lists the outcomes of the games that are still to play.
+fn write_results(season: Season, results: [Outcome]) -> Text {
+  var items = List<Text>()
+  for at, game in season.league.games {
+    if season.finals[at] is none { items.push("{game.name}:{results[at].name}") }
+  }
+
+  items.join(",")
+}
