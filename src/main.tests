@@ -1,6 +1,6 @@
 // These tests run the real main on a simulated network, disk and clock.
 import tasks
-import server/scenarios { power_loss, start, write_bytes }
+import server/scenarios { checkpoint, power_loss, send_sigterm, start, wait, write_bytes }
 
 with scenarios
 
@@ -31,6 +31,11 @@ fn sign_in(connection: Str) { expect send(connection, "AUTH {token}") == "OK" }
 // Sends a request on the named connection, which stays open. Returns what arrives in reply.
 fn send(connection: Str, request: Str) -> Text {
   write_bytes(connection, "{request}\n", 10s).bytes().utf8_lossy().trim_end()
+}
+
+// Returns what has been pushed to the named connection, or is pushed within a second.
+fn receive(connection: Str) -> Text {
+  write_bytes(connection, "", 1s).bytes().utf8_lossy().trim_end()
 }
 
 fn with_town(scenario: fn()) {
@@ -154,5 +159,72 @@ test "an easy question is answered at once, and again after a restart" {
     power_loss()
     start([])
     expect send("another-fan", "ASK hawks") == "CALL hawks eliminated by=bounds"
+  })
+}
+
+const ask_all = "ASK bears\nASK otters\nASK hawks\nASK wolves"
+
+test "a score is pushed only to the calls whose evidence it spoils" {
+  with_town(() => {
+    expect send("scoreboard", ask_all) == """
+      CALL bears clinched by=bounds through=g1:away,g2:home,g3:away
+      CALL otters alive through=g1:home,g2:away,g3:away miss=g1:away,g2:home,g3:away
+      CALL hawks alive through=g1:away,g2:away,g3:home miss=g1:home,g2:away,g3:away
+      CALL wolves eliminated by=bounds
+      """
+
+    // No example had this outcome, but they all still work with it.
+    expect send("official", "FINAL g2 3 2 OT") == "OK"
+    expect receive("scoreboard") == ""
+
+    // The hawks needed this game, and the otters' examples didn't.
+    expect send("official", "FINAL g3 1 4") == "OK"
+    expect receive("scoreboard") == "CALL hawks tiebreak by=bounds level=g1:away"
+  })
+}
+
+test "a call stays open for as long as it takes, or until it's dropped" {
+  with_town(() => {
+    _ = send("scoreboard", ask_all)
+    expect send("scoreboard", "DROP otters") == "OK"
+    wait(2h)
+
+    sign_in("evening")
+    expect send("evening", "FINAL g1 3 2") == "OK"
+    expect receive("scoreboard") == "CALL hawks eliminated by=bounds"
+  })
+}
+
+test "when the league is replaced, each call is answered afresh, or ends if its team has gone" {
+  with_town(() => {
+    _ = send("scoreboard", "ASK bears\nASK wolves")
+    expect send("official", town.replace("g1", "h1").replace("wolves", "foxes")) == "OK"
+    expect receive("scoreboard") == """
+      CALL bears clinched by=bounds through=h1:away,g2:home,g3:away
+      GONE wolves
+      """
+
+    expect send("official", town.replace("bears", "cubs")) == "OK"
+    expect receive("scoreboard") == "GONE bears"
+  })
+}
+
+test "a call that's opened as a score comes in doesn't miss it" {
+  with_town(() => {
+    (first, _) = simulate(only: [], () => {
+      tasks.all(() => send("scoreboard", "ASK hawks"), () => send("official", "FINAL g1 3 2"))
+    })
+
+    expect (first + receive("scoreboard")).ends_with("CALL hawks eliminated by=bounds")
+  })
+}
+
+test "a shutdown doesn't wait for a scoreboard" {
+  with_town(() => {
+    _ = send("scoreboard", ask_all)
+    since = checkpoint()
+    send_sigterm()
+    expect since.exit_codes() == [0]
+    expect checkpoint().at - since.at < 1000
   })
 }

@@ -5,27 +5,30 @@ import server/auth_throttle
 import server/config
 import server/listener
 import server/rules
+import ./calls { Calls }
 import ./points { Outcome }
 import ./rejection { Rejection }
 import ./sheet { BadLine }
 import ./state { database }
-import ./verdict
 
 const max_line_size = 256
+const idle_timeout = 5m  // for a connection with no open calls
 
 pub const options: listener.Options = listener.Options {
+  idle_timeout,
+  read_timeout: 30s,
   request_read_timeout: 30s,
   shutdown_timeout: 4s,
   files_per_connection: 0,
+  memory_per_connection: 2 << 20,  // for the examples of every team in the largest league
 }
 
-type Session { is_official: Bool = false }
+type Session { is_official: Bool = false, calls: Calls = Calls() }
 
 pub fn handle_connection(edit connection: listener.Connection, tokens: config.Tokens) {
   var session = Session {}
   loop {
-    connection.mark_idle()  // A shutdown doesn't wait for a connection that is between requests.
-    line = connection.read_line(max_line_size).utf8_lossy()
+    line = session.next_request(edit connection)
     reply = session.respond(edit connection, line, tokens) catch e {
       match e {
         Rejection(reason) if reason.ends_connection() =>
@@ -41,6 +44,29 @@ pub fn handle_connection(edit connection: listener.Connection, tokens: config.To
     }
 
     connection.send("{reply}\n")
+  }
+}
+
+// Waits for a line, and meanwhile sends the open calls their news. A client that reads slowly skips
+// ahead to the latest verdicts.
+fn Session.next_request(edit self, edit connection: listener.Connection) -> Text {
+  if @calls.is_empty() {
+    connection.idle_timeout = idle_timeout
+    connection.mark_idle()  // A shutdown doesn't wait for a connection that is between requests.
+    return connection.read_line(max_line_size).utf8_lossy()
+  }
+
+  connection.idle_timeout = forever  // A scoreboard may only listen.
+  loop {
+    snapshot = database.state().latest() else panic("a call is only opened once there's a league")
+    for team in @calls.teams() {
+      if @calls.news(snapshot, team) is some(news) { connection.send("{news}\n") }
+    }
+
+    change = state.watch_after(snapshot.revision)
+    connection.mark_idle()
+    line = connection.read_line_or(max_line_size, change.key, () => change.is_due()) else continue
+    return line.utf8_lossy()
   }
 }
 
@@ -64,22 +90,22 @@ fn Session.respond(
     ["LEAGUE", ..] => {
       @check_official()
       league = sheet.parse(line, read_until_end(edit connection))
-      database.change(rules.no_caller(), (state, _) => state.set_league(league))
+      database.change(rules.no_caller(), (draft, _) => draft.set_league(league))
       "OK"
     }
     ["FINAL", game, ..] => {
       @check_official()
       outcome = parse_score(words[2..])
-      database.change(rules.no_caller(), (state, _) => state.record_final(game, outcome))
+      database.change(rules.no_caller(), (draft, _) => draft.record_final(game, outcome))
       "OK"
     }
-    ["SHOW"] => sheet.write(database.state().board().season)
-    ["ASK", name] => {
-      board = database.state().board()
-      team = board.season.league.find_team(name) else fail Rejection.unknown_team
-      verdict.write(board.season, team, verdict.of(board, team))
+    ["SHOW"] => sheet.write(database.state().snapshot().board.season)
+    ["ASK", team] => @calls.open(database.state().snapshot(), team)
+    ["DROP", team] => {
+      @calls.close(team)
+      "OK"
     }
-    ["AUTH" | "FINAL" | "SHOW" | "ASK", ..] => fail Rejection.bad_request
+    ["AUTH" | "FINAL" | "SHOW" | "ASK" | "DROP", ..] => fail Rejection.bad_request
     else => fail Rejection.unknown_command
   }
 }

@@ -51,6 +51,18 @@ pub fn of(board: Board, team: Size) -> Verdict {
   }
 }
 
+// Returns the same verdict, with the real outcomes in place for the games that have been played.
+pub fn Verdict.with_finals(self, season: Season) -> Verdict {
+  match self {
+    :clinched(method, through) => :clinched(method, season.with_finals(through))
+    :alive(through, miss) => :alive(season.with_finals(through), season.with_finals(miss))
+    :tiebreak(method, level) => :tiebreak(method, season.with_finals(level))
+    :eliminated(method) => :eliminated(method)
+    :searching(through) => :searching(through.map(results => season.with_finals(results)))
+    :undecided(through) => :undecided(through.map(results => season.with_finals(results)))
+  }
+}
+
 pub fn write(season: Season, team: Size, verdict: Verdict) -> Text {
   words: Text = match verdict {
     :clinched(method, through) =>
