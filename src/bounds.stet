@@ -1,16 +1,19 @@
 // The quick ways to answer a question, which take one pass over the games.
-import ./points { Outcome }
+import ./points { Award, Outcome }
 import ./questions {
   Question, Results, can_end_with, check_example, final_points, final_table, is_at_goal, is_example,
   is_impossible, reaches_goal,
 }
 import ./season { Season }
 
-// Returns true if the goal is out of reach even when the team wins all of its games and its rivals
-// all lose theirs. For `:miss`, it's the other way around.
-pub fn rules_out(season: Season, question: Question) -> Bool {
+// The table if the team wins all of its games and its rivals all lose theirs. For `:miss`, it's the
+// other way around. No ending is better for the goal, and usually none is as good.
+pub fn best_case(season: Season, question: Question) -> List<Int> {
   require question.team < season.league.teams.size
-  claim if result { is_impossible(season, question) }
+  claim result.size == season.league.teams.size
+  claim every team in 0..result.size {
+    result[team] == season.total(team, best_award(season, question, team))
+  }
 
   scoring = season.league.scoring
   (own, rivals) = if question.goal is :miss {
@@ -19,32 +22,46 @@ pub fn rules_out(season: Season, question: Question) -> Bool {
     (scoring.win, scoring.loss)
   }
 
-  var best_case = season.standings(unplayed: rivals)
-  best_case[question.team] = season.standings(unplayed: own)[question.team]
+  var table = season.standings(unplayed: rivals)
+  table[question.team] = season.standings(unplayed: own)[question.team]
+  table
+}
+
+// Whether it helps the goal for this team to have more points.
+pub spec fn wants_more(question: Question, team: Int) -> Bool {
+  (team == question.team) != (question.goal is :miss)
+}
+
+pub spec fn best_award(season: Season, question: Question, team: Int) -> Award {
+  if wants_more(question, team) { season.league.scoring.win } else { season.league.scoring.loss }
+}
+
+// Returns true if the goal is out of reach even in the best case.
+pub fn rules_out(season: Season, question: Question) -> Bool {
+  require question.team < season.league.teams.size
+  claim if result { is_impossible(season, question) }
+
+  table = best_case(season, question)
   prove every results: Results {
-    if is_example(season, question, results) {
-      is_at_goal(best_case, season.league.spots, question)
-    }
+    if is_example(season, question, results) { is_at_goal(table, season.league.spots, question) }
   } by {
     if is_example(season, question, results) {
-      prove every team in 0..best_case.size {
-        season.total(team, scoring.loss)
-          <= final_points(season.league, results, team)
-          <= season.total(team, scoring.win)
+      ending = final_table(season.league, results)
+      prove every team in 0..table.size {
+        if wants_more(question, team) {
+          table[team] >= ending[team]
+        } else {
+          table[team] <= ending[team]
+        }
       } by {
         ends_within_bounds(season, results, team)
       }
 
-      a_better_table_is_at_goal(
-        final_table(season.league, results),
-        best_case,
-        season.league.spots,
-        question,
-      )
+      a_better_table_is_at_goal(ending, table, season.league.spots, question)
     }
   }
 
-  not reaches_goal(best_case, season.league.spots, question)
+  not reaches_goal(table, season.league.spots, question)
 }
 
 // Tries the obvious results. The team wins all of its games, or for `:miss` loses them, and every
@@ -85,7 +102,7 @@ proof fn ends_within_bounds(season: Season, results: [Outcome], team: Int) {
 proof fn a_better_table_is_at_goal(table: [Int], better: [Int], spots: Int, question: Question) {
   require question.team < table.size, better.size == table.size, is_at_goal(table, spots, question)
   require every team in 0..table.size {
-    if (team == question.team) != (question.goal is :miss) {
+    if wants_more(question, team) {
       better[team] >= table[team]
     } else {
       better[team] <= table[team]

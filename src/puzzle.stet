@@ -1,0 +1,112 @@
+// Each of the three questions, restated as the same puzzle.
+//
+// The team takes its best result in each of its own games. Every other game that's left puts a
+// *load* on its two teams: the points that they gain, or for `:miss` the points that they drop. A
+// rival has *room* for some load before it finishes on the wrong side of the team, and the goal is
+// reached if no more than `spare` rivals go over.
+import ./bounds
+import ./points { Outcome, Scoring }
+import ./questions { Goal, Question, Results }
+import ./season { Season }
+
+// An outcome, and the load that it puts on each side.
+pub data Choice { outcome: Outcome, home: Size, away: Size }
+
+// `at` is the game's position in the league's list.
+pub data Pairing { at: Size, home: Size, away: Size } where home != away
+
+pub data Puzzle {
+  room: List<Int>,  // for each team, and negative for one that's already over
+  spare: Int,
+  games: List<Pairing>,
+  choices: List<Choice>,
+} where every game in games { game.home < room.size and game.away < room.size }
+
+pub fn Puzzle.new(season: Season, question: Question) -> Puzzle {
+  require question.team < season.league.teams.size
+
+  league = season.league
+  choices = useful_choices(league.scoring, question.goal)
+
+  // Counting in the largest unit that fits every choice shows which room can't be used. If a win is
+  // worth 2 points, then room for 3 is only room for one win.
+  var unit = 0
+  for choice in choices { unit = unit.gcd(choice.home).gcd(choice.away) }
+  if unit == 0 { unit = 1 }
+
+  table = bounds.best_case(season, question)
+  Puzzle {
+    room: List.filled_by(table.size, team => room_in_points(table, question, team).floor_div(unit)),
+    spare: if question.goal is :miss { table.size - 1 - league.spots } else { league.spots - 1 },
+    games: games_between_rivals(season, question.team),
+    choices: choices.map(choice => Choice {
+      ..choice,
+      home: choice.home / unit,
+      away: choice.away / unit,
+    }),
+  }
+}
+
+// Turns an outcome for each of the puzzle's games into results for the whole season.
+pub fn Puzzle.results(self, season: Season, question: Question, outcomes: [Outcome]) -> Results {
+  var results: Results = season.league.games.map(game => {
+    if (question.team == game.home) != (question.goal is :miss) {
+      Outcome.home
+    } else {
+      Outcome.away
+    }
+  })
+
+  for index, game in @games { results[game.at] = outcomes[index] }
+
+  season.with_finals(results)
+}
+
+fn room_in_points(best_case: [Int], question: Question, team: Size) -> Int {
+  if team == question.team { return 0 }
+  lead = best_case[question.team] - best_case[team]
+  match question.goal {
+    :through => lead - 1
+    :level => lead
+    :miss => -lead
+  }
+}
+
+fn games_between_rivals(season: Season, team: Size) -> List<Pairing> {
+  var games = List<Pairing>()
+  for at, game in season.league.games {
+    if season.finals[at] is none and game.home != team and game.away != team {
+      games.push(Pairing { at, home: game.home, away: game.away })
+    }
+  }
+
+  games
+}
+
+// Leaves out each outcome that another one beats or matches on both sides. When the loser of an
+// overtime game gets an extra point, for instance, overtime never helps to keep rivals down.
+fn useful_choices(scoring: Scoring, goal: Goal) -> List<Choice> {
+  var useful = List<Choice>()
+  for outcome in Outcome.all {
+    choice = choice_for(scoring, goal, outcome)
+    if scoring.allows(outcome) and not useful.any(other => other.is_no_heavier_than(choice)) {
+      useful.retain(other => not choice.is_no_heavier_than(other))
+      useful.push(choice)
+    }
+  }
+
+  useful
+}
+
+fn choice_for(scoring: Scoring, goal: Goal, outcome: Outcome) -> Choice {
+  awards = scoring.awards(outcome)
+  if goal is :miss {
+    Choice { outcome, home: scoring.win - awards.home, away: scoring.win - awards.away }
+  } else {
+    Choice { outcome, home: awards.home - scoring.loss, away: awards.away - scoring.loss }
+  }
+}
+
+pub fn Choice.is_no_heavier_than(self, other: Choice) -> Bool {
+  @home <= other.home and @away <= other.away
+}
