@@ -1,0 +1,45 @@
+// The search through possible results. It has no limit of its own, and only ends with an answer. To
+// give up on it, stop it from outside.
+import ./advisor { Advisor }
+import ./branch { Branch }
+import ./points { Outcome }
+import ./puzzle { Puzzle }
+import ./questions { Question, Results, check_example, is_example }
+import ./season { Season }
+
+// Returns results that reach the goal, or none if there aren't any.
+pub fn find_example(season: Season, question: Question) -> Results? {
+  require question.team < season.league.teams.size
+  claim if result is some(results) { is_example(season, question, results) }
+
+  puzzle = Puzzle(season, question)
+  outcomes = try explore(puzzle, Advisor(puzzle), Branch.whole(puzzle))
+  results = puzzle.results(season, question, outcomes)
+  if not check_example(season, question, results) { panic("a solution doesn't reach the goal") }
+  results
+}
+
+fn explore(puzzle: Puzzle, advisor: Advisor, take branch: Branch) -> List<Outcome>? {
+  over = branch.fates.count(fate => fate is :over)
+  if over > puzzle.spare { return none }
+  if over == puzzle.spare {
+    branch.fates = branch.fates.map(fate => if fate is :open { :within } else { fate })
+  }
+
+  match advisor.advise(puzzle, branch) {
+    :solved(outcomes) => outcomes
+    :overloaded(group) => {
+      if not branch.is_overloaded(puzzle, group) { panic("the advisor's group has enough room") }
+      none
+    }
+    :decide_team(team) => explore(puzzle, advisor, branch.with_fate(team, :over))
+      else explore(puzzle, advisor, branch.with_fate(team, :within))
+    :decide_game(game) => {
+      for choice in puzzle.choices {
+        if explore(puzzle, advisor, branch.with_pick(game, choice)) is some(found) { return found }
+      }
+
+      none
+    }
+  }
+}

@@ -1,0 +1,48 @@
+import ./bounds
+import ./fixtures
+import ./model
+
+test "a team is out if its rivals can't all lose, because they play each other" {
+  season = fixtures.season_of("spots=1 win=2", "TEAM a 10\nTEAM b 10\nTEAM c 11\nGAME g1 a b")
+  question = Question { team: 2, goal: :level }
+  expect not bounds.rules_out(season, question)
+  expect find_example(season, question) is none
+}
+
+test "the point for an overtime loss can keep a team from clinching" {
+  lines = "TEAM a 10\nTEAM b 10\nTEAM c 11\nGAME g1 a b"
+  question = Question { team: 2, goal: :miss }
+  expect find_example(fixtures.season_of("spots=2 win=2", lines), question) is none
+  expect find_example(fixtures.season_of("spots=2 win=2 ot_loss=1", lines), question)
+    is some([:home_ot | :away_ot])
+}
+
+test "when a tie gives out fewer points than a win, a team can need every game tied" {
+  season = fixtures.season_of(
+    "spots=1 win=3 tie=1",
+    """
+      TEAM a 10
+      TEAM b 10
+      TEAM c 10
+      TEAM d 13
+      GAME g1 a b
+      GAME g2 b c
+      GAME g3 c a
+      """,
+  )
+  expect find_example(season, Question { team: 3, goal: :through }) == [:tie, :tie, :tie]
+}
+
+fn expect_agreement(season: Season) {
+  reachable = model.reachable(season)
+  for question in model.all_questions(season) {
+    match find_example(season, question) {
+      some(results) => expect model.shows(season, question, results)
+      none => expect not reachable.has(question)
+    }
+  }
+}
+
+test "the search agrees with playing out every ending" (seed: Int) {
+  expect_agreement(fixtures.close_race(seed))
+}
