@@ -43,6 +43,8 @@ pub fn Advisor.new(puzzle: Puzzle) -> Advisor {
 }
 
 pub fn Advisor.advise(self, puzzle: Puzzle, branch: Branch) -> Advice {
+  claim if result is :decide_game(game) { game < puzzle.games.size }
+
   match @share_out(puzzle, branch, branch.fates.map(fate => fate is not :over)) {
     :shared(plan) => follow(puzzle, branch, plan)
     :stuck(group) => {

@@ -1,15 +1,37 @@
 // A part of the search: the endings of a puzzle that are left after some assumptions.
-import ./puzzle { Choice, Puzzle }
+import ./puzzle { Choice, Pairing, Puzzle }
 
 // Whether a team is assumed to stay within its room, or to go over.
 pub type Fate = open | within | over
 
 pub data Branch {
   fates: List<Fate>,     // for each team
-  picks: List<Choice?>,  // for each game, the least that it's assumed to load its teams
+  picks: List<Choice?>,  // for each game, the choice that it's assumed to take
+}
+
+pub spec fn Branch.is_part_of(self, puzzle: Puzzle) -> Bool {
+  @fates.size == puzzle.room.size and @picks.size == puzzle.games.size
+}
+
+// Whether `taken` solves the puzzle, and agrees with the branch's assumptions.
+pub spec fn Branch.has_solution(self, puzzle: Puzzle, taken: [Choice]) -> Bool {
+  @is_part_of(puzzle)
+    and puzzle.is_solved_by(taken)
+    and (every index, pick in @picks { pick is none or pick == taken[index] })
+    and every team, fate in @fates {
+      fate is :open or (fate is :over) == (puzzle.load(taken, team) > puzzle.room[team])
+    }
+}
+
+pub spec fn Branch.is_dead_end(self, puzzle: Puzzle) -> Bool {
+  every taken: List<Choice> { not @has_solution(puzzle, taken) }
 }
 
 pub fn Branch.whole(puzzle: Puzzle) -> Branch {
+  claim every taken: List<Choice> {
+    result.has_solution(puzzle, taken) == puzzle.is_solved_by(taken)
+  }
+
   Branch {
     fates: List.filled(puzzle.room.size, Fate.open),
     picks: List<Choice?>.filled(puzzle.games.size, none),
@@ -28,23 +50,63 @@ pub fn Branch.with_pick(self, game: Size, choice: Choice) -> Branch {
   Branch { fates: @fates, picks }
 }
 
+// Returns the branch with every open team held within its room if no more may go over, or none if
+// too many are over already.
+pub fn Branch.narrowed(self, puzzle: Puzzle) -> Branch? {
+  claim every taken: List<Choice> {
+    if @has_solution(puzzle, taken) { result is some(rest) and rest.has_solution(puzzle, taken) }
+  } by {
+    if @has_solution(puzzle, taken) { assumed_over_are_over(self, puzzle, taken) }
+  }
+
+  over = @fates.count(fate => fate is :over)
+  if over > puzzle.spare { return none }
+  if over < puzzle.spare { return self }
+  Branch { fates: @fates.map(fate => if fate is :open { :within } else { fate }), picks: @picks }
+}
+
 // Returns true if the teams in a group all have to stay within their room, and their games have to
 // put more load on them than they have room for between them.
 pub fn Branch.is_overloaded(self, puzzle: Puzzle, group: [Bool]) -> Bool {
-  var room = 0, load = 0
+  require group.size == puzzle.room.size,
+    @fates.size == group.size,
+    @picks.size == puzzle.games.size
+  claim if result { @is_dead_end(puzzle) }
+
+  var room = 0
   for team, is_member in group {
+    invariant room
+      == range_list(0, team).sum(done => if group[done] { puzzle.room[done] } else { 0 })
+    invariant every done in 0..team {
+      if group[done] { @fates[done] is :within }
+    }
+
     if not is_member { continue }
     if @fates[team] is not :within { return false }
     room += puzzle.room[team]
   }
 
+  var load = 0
   for index, game in puzzle.games {
+    invariant every taken: List<Choice> {
+      if @has_solution(puzzle, taken) {
+        load
+          <= range_list(0, index).sum(done => load_on_group(puzzle.games[done], taken[done], group))
+      }
+    }
+
     (has_home, has_away) = (group[game.home], group[game.away])
     load += if @picks[index] is some(pick) {
       load_on(pick, has_home, has_away)
     } else {
       least_load_on(puzzle.choices, has_home, has_away)
     }
+  }
+
+  prove every taken: List<Choice> {
+    if @has_solution(puzzle, taken) { load <= room }
+  } by {
+    if @has_solution(puzzle, taken) { group_has_room(puzzle, taken, group) }
   }
 
   load > room
@@ -55,8 +117,74 @@ fn load_on(choice: Choice, has_home: Bool, has_away: Bool) -> Int {
 }
 
 pub fn least_load_on(choices: [Choice], has_home: Bool, has_away: Bool) -> Int {
+  claim every choice in choices { result <= load_on(choice, has_home, has_away) }
+
   var least = load_on(choices[0], has_home, has_away)
   for choice in choices { least = min(least, load_on(choice, has_home, has_away)) }
 
   least
+}
+
+// ## Proofs
+
+spec fn load_on_group(game: Pairing, choice: Choice, group: [Bool]) -> Int {
+  require game.home < group.size, game.away < group.size
+
+  load_on(choice, group[game.home], group[game.away])
+}
+
+// If each team in a group is within its room, then so is the group. The loads add up to the same
+// whether they're counted by team or by game.
+proof fn group_has_room(puzzle: Puzzle, taken: [Choice], group: [Bool]) {
+  require taken.size == puzzle.games.size, group.size == puzzle.room.size
+  require every team, is_member in group {
+    if is_member { puzzle.load(taken, team) <= puzzle.room[team] }
+  }
+
+  claim range_list(0, taken.size)
+      .sum(index => load_on_group(puzzle.games[index], taken[index], group))
+    <= range_list(0, group.size).sum(team => if group[team] { puzzle.room[team] } else { 0 })
+
+  prove every index, game in puzzle.games {
+    load_on_group(game, taken[index], group)
+      == range_list(0, group.size).sum(team => member_share(puzzle, taken, group, team, index))
+  } by {
+    shares_add_up(game, taken[index], group, group.size)
+  }
+
+  sum_by_rows_or_columns(
+    range_list(0, group.size),
+    range_list(0, taken.size),
+    (team, index) => member_share(puzzle, taken, group, team, index),
+    team => if group.get(team) == true { puzzle.load(taken, team) } else { 0 },
+    index => range_list(0, group.size).sum(team => member_share(puzzle, taken, group, team, index)),
+  )
+}
+
+spec fn member_share(puzzle: Puzzle, taken: [Choice], group: [Bool], team: Int, index: Int) -> Int {
+  match (group.get(team), puzzle.games.get(index), taken.get(index)) {
+    (some(true), some(game), some(choice)) => game.share(team, choice)
+    else => 0
+  }
+}
+
+proof fn shares_add_up(game: Pairing, choice: Choice, group: [Bool], teams: Int) {
+  require game.home < group.size, game.away < group.size, 0 <= teams <= group.size
+  claim range_list(0, teams).sum(team => if group[team] { game.share(team, choice) } else { 0 })
+    == load_on(
+      choice,
+      game.home < teams and group[game.home],
+      game.away < teams and group[game.away],
+    )
+}
+
+// Every team that a solution has over is counted against the puzzle's spare places.
+proof fn assumed_over_are_over(branch: Branch, puzzle: Puzzle, taken: [Choice]) {
+  require branch.has_solution(puzzle, taken)
+  claim branch.fates.count(fate => fate is :over) <= puzzle.spare
+  claim every team, fate in branch.fates {
+    if fate is :open and puzzle.load(taken, team) > puzzle.room[team] {
+      branch.fates.count(other => other is :over) < puzzle.spare
+    }
+  }
 }

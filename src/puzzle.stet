@@ -22,6 +22,23 @@ pub data Puzzle {
   choices: List<Choice>,
 } where every game in games { game.home < room.size and game.away < room.size }
 
+pub spec fn Pairing.share(self, team: Int, choice: Choice) -> Int {
+  if team == @home { choice.home } else if team == @away { choice.away } else { 0 }
+}
+
+// The load on a team, given the choice that's taken in each game.
+pub spec fn Puzzle.load(self, taken: [Choice], team: Int) -> Int {
+  require taken.size == @games.size
+
+  range_list(0, @games.size).sum(index => @games[index].share(team, taken[index]))
+}
+
+pub spec fn Puzzle.is_solved_by(self, taken: [Choice]) -> Bool {
+  taken.size == @games.size
+    and (every choice in taken { @choices.has(choice) })
+    and range_list(0, @room.size).count(team => @load(taken, team) > @room[team]) <= @spare
+}
+
 pub fn Puzzle.new(season: Season, question: Question) -> Puzzle {
   require question.team < season.league.teams.size
 

@@ -3,7 +3,7 @@
 import ./advisor { Advisor }
 import ./branch { Branch }
 import ./points { Outcome }
-import ./puzzle { Puzzle }
+import ./puzzle { Choice, Puzzle }
 import ./questions { Question, Results, check_example, is_example }
 import ./season { Season }
 
@@ -19,13 +19,10 @@ pub fn find_example(season: Season, question: Question) -> Results? {
   results
 }
 
-fn explore(puzzle: Puzzle, advisor: Advisor, take branch: Branch) -> List<Outcome>? {
-  over = branch.fates.count(fate => fate is :over)
-  if over > puzzle.spare { return none }
-  if over == puzzle.spare {
-    branch.fates = branch.fates.map(fate => if fate is :open { :within } else { fate })
-  }
+fn explore(puzzle: Puzzle, advisor: Advisor, assumed: Branch) -> List<Outcome>? {
+  claim if result is none { assumed.is_dead_end(puzzle) }
 
+  branch = try assumed.narrowed(puzzle)
   match advisor.advise(puzzle, branch) {
     :solved(outcomes) => outcomes
     :overloaded(group) => {
@@ -35,7 +32,11 @@ fn explore(puzzle: Puzzle, advisor: Advisor, take branch: Branch) -> List<Outcom
     :decide_team(team) => explore(puzzle, advisor, branch.with_fate(team, :over))
       else explore(puzzle, advisor, branch.with_fate(team, :within))
     :decide_game(game) => {
-      for choice in puzzle.choices {
+      for tried, choice in puzzle.choices {
+        invariant every taken: List<Choice> {
+          if branch.has_solution(puzzle, taken) { not puzzle.choices[..tried].has(taken[game]) }
+        }
+
         if explore(puzzle, advisor, branch.with_pick(game, choice)) is some(found) { return found }
       }
 
