@@ -93,7 +93,7 @@ pub fn obvious_example(season: Season, question: Question) -> Results? {
   if check_example(season, question, results) { results } else { none }
 }
 
-proof fn ends_within_bounds(season: Season, results: [Outcome], team: Int) {
+pub proof fn ends_within_bounds(season: Season, results: [Outcome], team: Int) {
   require can_end_with(season, results), 0 <= team < season.league.teams.size
   claim season.total(team, season.league.scoring.loss) <= final_points(season.league, results, team)
   claim final_points(season.league, results, team) <= season.total(team, season.league.scoring.win)

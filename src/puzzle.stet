@@ -4,9 +4,13 @@
 // *load* on its two teams: the points that they gain, or for `:miss` the points that they drop. A
 // rival has *room* for some load before it finishes on the wrong side of the team, and the goal is
 // reached if no more than `spare` rivals go over.
+part proofs/puzzle
+
 import ./bounds
 import ./points { Outcome, Scoring }
-import ./questions { Goal, Question, Results }
+import ./questions {
+  Goal, Question, Results, can_end_with, final_points, final_table, is_example, is_impossible,
+}
 import ./season { Season }
 
 // An outcome, and the load that it puts on each side.
@@ -39,29 +43,69 @@ pub spec fn Puzzle.is_solved_by(self, taken: [Choice]) -> Bool {
     and range_list(0, @room.size).count(team => @load(taken, team) > @room[team]) <= @spare
 }
 
+pub spec fn Puzzle.is_unsolvable(self) -> Bool {
+  every taken: List<Choice> { not @is_solved_by(taken) }
+}
+
 pub fn Puzzle.new(season: Season, question: Question) -> Puzzle {
   require question.team < season.league.teams.size
+  claim if result.is_unsolvable() { is_impossible(season, question) }
+
+  in_points(season, question).in_largest_unit()
+}
+
+fn in_points(season: Season, question: Question) -> Puzzle {
+  require question.team < season.league.teams.size
+  claim if result.is_unsolvable() { is_impossible(season, question) }
 
   league = season.league
-  choices = useful_choices(league.scoring, question.goal)
-
-  // Counting in the largest unit that fits every choice shows which room can't be used. If a win is
-  // worth 2 points, then room for 3 is only room for one win.
-  var unit = 0
-  for choice in choices { unit = unit.gcd(choice.home).gcd(choice.away) }
-  if unit == 0 { unit = 1 }
-
   table = bounds.best_case(season, question)
-  Puzzle {
-    room: List.filled_by(table.size, team => room_in_points(table, question, team).floor_div(unit)),
+  puzzle = Puzzle {
+    room: List.filled_by(table.size, team => room_in_points(table, question, team)),
     spare: if question.goal is :miss { table.size - 1 - league.spots } else { league.spots - 1 },
     games: games_between_rivals(season, question.team),
-    choices: choices.map(choice => Choice {
-      ..choice,
-      home: choice.home / unit,
-      away: choice.away / unit,
-    }),
+    choices: useful_choices(league.scoring, question.goal),
   }
+
+  prove every results: Results {
+    if is_example(season, question, results) { not puzzle.is_unsolvable() }
+  } by {
+    if is_example(season, question, results) {
+      an_example_is_a_solution(season, question, results, puzzle)
+    }
+  }
+
+  puzzle
+}
+
+// Counting in the largest unit that fits every choice shows which room can't be used. If a win is
+// worth 2 points, then room for 3 is only room for one win.
+fn Puzzle.in_largest_unit(self) -> Puzzle {
+  claim if result.is_unsolvable() { @is_unsolvable() }
+
+  var unit = 0
+  for choice in @choices { unit = unit.gcd(choice.home).gcd(choice.away) }
+  if unit <= 1 { return self }
+
+  scaled = Puzzle {
+    ..self,
+    room: @room.map(room => room.floor_div(unit)),
+    choices: @choices.map(choice => choice.divided_by(unit)),
+  }
+
+  prove every taken: List<Choice> {
+    if @is_solved_by(taken) { not scaled.is_unsolvable() }
+  } by {
+    if @is_solved_by(taken) { a_solution_scales(self, taken, unit, scaled) }
+  }
+
+  scaled
+}
+
+fn Choice.divided_by(self, unit: Int) -> Choice {
+  require unit >= 1
+
+  Choice { ..self, home: @home / unit, away: @away / unit }
 }
 
 // Turns an outcome for each of the puzzle's games into results for the whole season.
@@ -90,8 +134,12 @@ fn room_in_points(best_case: [Int], question: Question, team: Size) -> Int {
 }
 
 fn games_between_rivals(season: Season, team: Size) -> List<Pairing> {
+  claim result == pairings(season, team, season.finals.size)
+
   var games = List<Pairing>()
   for at, game in season.league.games {
+    invariant games == pairings(season, team, at)
+
     if season.finals[at] is none and game.home != team and game.away != team {
       games.push(Pairing { at, home: game.home, away: game.away })
     }
@@ -103,8 +151,12 @@ fn games_between_rivals(season: Season, team: Size) -> List<Pairing> {
 // Leaves out each outcome that another one beats or matches on both sides. When the loser of an
 // overtime game gets an extra point, for instance, overtime never helps to keep rivals down.
 fn useful_choices(scoring: Scoring, goal: Goal) -> List<Choice> {
+  claim covers_every_outcome(result, scoring, goal)
+
   var useful = List<Choice>()
-  for outcome in Outcome.all {
+  for tried, outcome in Outcome.all {
+    invariant every earlier in Outcome.all[..tried] { covers(useful, scoring, goal, earlier) }
+
     choice = choice_for(scoring, goal, outcome)
     if scoring.allows(outcome) and not useful.any(other => other.is_no_heavier_than(choice)) {
       useful.retain(other => not choice.is_no_heavier_than(other))

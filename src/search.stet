@@ -4,13 +4,19 @@ import ./advisor { Advisor }
 import ./branch { Branch }
 import ./points { Outcome }
 import ./puzzle { Choice, Puzzle }
-import ./questions { Question, Results, check_example, is_example }
+import ./questions { Question, Results, check_example, is_example, is_impossible }
 import ./season { Season }
 
 // Returns results that reach the goal, or none if there aren't any.
 pub fn find_example(season: Season, question: Question) -> Results? {
   require question.team < season.league.teams.size
-  claim if result is some(results) { is_example(season, question, results) }
+
+  // **The search.** An example is a real one, and if none is found then there is none.
+  claim if result is some(results) {
+    is_example(season, question, results)
+  } else {
+    is_impossible(season, question)
+  }
 
   puzzle = Puzzle(season, question)
   outcomes = try explore(puzzle, Advisor(puzzle), Branch.whole(puzzle))
