@@ -1,5 +1,6 @@
 // What's known about every team's questions, and how that carries over when a score comes in.
 import ./bounds
+import ./finding { Finding }
 import ./points { Outcome }
 import ./questions { Goal, Question, Results, check_example, is_example, is_impossible }
 import ./rejection { Rejection }
@@ -72,6 +73,23 @@ pub fn Board.after_final(self, game: Size, outcome: Outcome) -> Board? fails Rej
   })
 
   Board { season, entries }
+}
+
+// Returns the board with a search's answer on it, or none if that's of no use any more. An answer
+// that scores have overtaken is treated as if it had been on the board when they came in.
+pub fn Board.after_search(self, finding: Finding) -> Board? {
+  if not @season.follows(finding.season) { return none }
+  at = try @entries.find_where(entry => entry.question == finding.question)
+  if @entries[at].answer is not :searching { return none }
+
+  var entries = copy @entries
+  entries[at].answer = if @season.finals == finding.season.finals {
+    finding.answer
+  } else {
+    carry_over(finding.season, @season, finding.question, finding.answer)
+  }
+
+  Board { season: @season, entries }
 }
 
 // Answers a question at once if that's easy, and otherwise leaves it to a search.

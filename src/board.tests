@@ -43,3 +43,30 @@ test "as a season is played out, no answer is wrong, and in the end none is open
     board = after(board, game, outcome)
   }
 }
+
+const hawks_level = Question { team: 0, goal: :level }
+
+fn with_finding(board: Board, finding: Finding) -> Board {
+  board.after_search(finding) else panic("the finding is still of use")
+}
+
+test "a no from a search outlasts later scores, even those that came in as it ran" {
+  board = Board(fixtures.hidden_elimination())
+  finding = Finding.by_search(board.season, hawks_level)
+  expect after(with_finding(board, finding), 1, :home).answer(hawks_level) == :no(:search)
+  expect with_finding(after(board, 1, :home), finding).answer(hawks_level) == :no(:search)
+}
+
+test "an undecided question is tried again after a score" {
+  board = Board(fixtures.hidden_elimination())
+  finding = Finding.undecided(board.season, hawks_level)
+  expect with_finding(board, finding).answer(hawks_level) == :undecided
+  expect after(with_finding(board, finding), 1, :home).answer(hawks_level) == :searching
+  expect with_finding(after(board, 1, :home), finding).answer(hawks_level) == :searching
+}
+
+test "a finding is ignored if its question has been settled, or it's for another league" {
+  board = Board(fixtures.hidden_elimination())
+  expect after(board, 0, :home).after_search(Finding.undecided(board.season, hawks_level)) is none
+  expect board.after_search(Finding.by_search(fixtures.town(), hawks_level)) is none
+}

@@ -70,3 +70,19 @@ pub fn next_score(season: Season, edit rng: random.Rng) -> (Size, Outcome) {
   outcomes = Outcome.all.filter(outcome => season.league.scoring.allows(outcome))
   (left[rng.below(left.size)], outcomes[rng.below(outcomes.size)])
 }
+
+// The hawks lead, but can't finish first: one of the two teams behind them has to win g1.
+pub fn hidden_elimination() -> Season {
+  season_of(
+    "spots=1 win=2 ot_loss=1",
+    """
+      TEAM hawks 11
+      TEAM bears 10
+      TEAM otters 10
+      TEAM wolves 0
+      TEAM foxes 0
+      GAME g1 bears otters
+      GAME g2 wolves foxes
+      """,
+  )
+}

@@ -25,6 +25,7 @@ pub fn find_example(season: Season, question: Question) -> Results? {
   results
 }
 
+// allow(may-not-terminate): each level decides a team or a game that was still open.
 fn explore(puzzle: Puzzle, advisor: Advisor, assumed: Branch) -> List<Outcome>? {
   claim if result is none { assumed.is_dead_end(puzzle) }
 

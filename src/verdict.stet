@@ -51,6 +51,20 @@ pub fn of(board: Board, team: Size) -> Verdict {
   }
 }
 
+// Returns the question that a team's verdict is waiting for, if there is one. Most teams never need
+// all three answered.
+pub fn next_question(board: Board, team: Size) -> Question? {
+  require team < board.season.league.teams.size
+
+  through = Question { team, goal: :through }
+  match of(board, team) {
+    :searching(some(_)) => Question { team, goal: :miss }
+    :searching(none) if board.answer(through) is :searching => through
+    :searching(none) => Question { team, goal: :level }
+    :clinched(_, _) | :alive(_, _) | :tiebreak(_, _) | :eliminated(_) | :undecided(_) => none
+  }
+}
+
 // Returns the same verdict, with the real outcomes in place for the games that have been played.
 pub fn Verdict.with_finals(self, season: Season) -> Verdict {
   match self {

@@ -1,4 +1,7 @@
+import random
+import ./finding { Finding }
 import ./fixtures
+import ./model
 
 fn lines(board: Board) -> List<Text> {
   List.filled_by(board.season.league.teams.size, team => write(board.season, team, of(board, team)))
@@ -33,4 +36,54 @@ test "teams that finish level inside the playoff spots have both clinched" {
 test "a team that the bounds can't settle waits for a search" {
   season = fixtures.season_of("spots=1 win=2", "TEAM a 10\nTEAM b 10\nTEAM c 11\nGAME g1 a b")
   expect lines(Board(season))[2] == "CALL c searching"
+}
+
+// Answers each question that a verdict is waiting for.
+fn settled(take board: Board, find: fn(Season, Question) -> Finding) -> Board {
+  for team in 0..board.season.league.teams.size {
+    while next_question(board, team) is some(question) {
+      board = board.after_search(find(board.season, question)) else panic("the question was open")
+    }
+  }
+
+  board
+}
+
+test "a search that runs out of time leaves a team undecided, where one that ends eliminates it" {
+  board = Board(fixtures.hidden_elimination())
+  expect lines(settled(board, Finding.undecided))[0] == "CALL hawks undecided"
+  expect lines(settled(board, Finding.by_search))[0] == "CALL hawks eliminated by=search"
+}
+
+test "a team that may have clinched is still shown how it can get through" {
+  board = Board(fixtures.season_of("spots=2 win=2", "TEAM a 11\nTEAM b 10\nTEAM c 10\nGAME g1 b c"))
+  expect lines(board)[0] == "CALL a searching through=g1:home"
+  expect lines(settled(board, Finding.undecided))[0] == "CALL a undecided through=g1:home"
+  expect lines(settled(board, Finding.by_search))[0] == "CALL a clinched by=search through=g1:home"
+}
+
+test "all season long, every team gets the verdict that playing out every ending gives" (
+  seed: Int,
+) {
+  var board = Board(fixtures.close_race(seed)), rng = random.new(seed)
+  loop {
+    board = settled(board, Finding.by_search)
+    reachable = model.reachable(board.season)
+    for team in 0..board.season.league.teams.size {
+      verdict = of(board, team)
+      if not reachable.has(Question { team, goal: :miss }) {
+        expect verdict is :clinched(_, _)
+      } else if reachable.has(Question { team, goal: :through }) {
+        expect verdict is :alive(_, _)
+      } else if reachable.has(Question { team, goal: :level }) {
+        expect verdict is :tiebreak(_, _)
+      } else {
+        expect verdict is :eliminated(_)
+      }
+    }
+
+    if not board.season.finals.has(none) { return }
+    (game, outcome) = fixtures.next_score(board.season, edit rng)
+    board = board.after_final(game, outcome) else panic("the score is new")
+  }
 }

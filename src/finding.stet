@@ -1,0 +1,31 @@
+// What a search came back with. It keeps the season that it searched, since scores may have come in
+// while it ran.
+import ./board { Answer, is_right }
+import ./questions { Question }
+import ./search
+import ./season { Season }
+
+pub type Finding {
+  pub readonly season: Season,
+  pub readonly question: Question,
+  pub readonly answer: Answer,
+}
+  // **Time limits.** A finding only says no if the goal is impossible, so a search that's cut short
+  // can't eliminate anyone.
+  claim is_right(@season, @question, @answer)
+
+// This can take longer than anyone would wait.
+pub fn Finding.by_search(season: Season, question: Question) -> Finding {
+  require question.team < season.league.teams.size
+
+  answer: Answer = match search.find_example(season, question) {
+    some(results) => :yes(results)
+    none => :no(:search)
+  }
+
+  Finding { season, question, answer }
+}
+
+pub fn Finding.undecided(season: Season, question: Question) -> Finding {
+  Finding { season, question, answer: :undecided }
+}
