@@ -1,4 +1,4 @@
-// playoffs --listen HOST:PORT [--data DIR]
+// playoffs --listen HOST:PORT [--data DIR] [--search-time DURATION]
 //
 // Works out which of a league's teams have clinched a playoff spot, and which are eliminated.
 // README.md describes the protocol. TOKENS lists the league's officials, as name:token pairs.
@@ -10,12 +10,14 @@ import server/config
 import server/listener
 import server/rules
 import server/saved_state
+import ./searchers
 import ./state { database }
 import ./talk
 
 data Options is cli.Cli {
-  listen: net.Address,  // where clients connect
-  data: cli.File?,      // the folder that holds the league (data by default)
+  listen: net.Address,         // where clients connect
+  data: cli.File?,             // the folder that holds the league (data by default)
+  search_time: Duration = 5s,  // the processor time that a search gets before it answers undecided
 }
 
 fn serve(options: Options, tokens: config.Tokens) {
@@ -27,6 +29,7 @@ fn serve(options: Options, tokens: config.Tokens) {
     port => Console.line("listening on {address.line_with_port(port)}"),
     connection => talk.handle_connection(edit connection, tokens),
     talk.send_goodbye,
+    background: () => searchers.run(options.search_time),
   )
   if not has_listened { tasks.quit(1) }
 }

@@ -1,6 +1,9 @@
 // These tests run the real main on a simulated network, disk and clock.
+import sim
 import tasks
-import server/scenarios { checkpoint, power_loss, send_sigterm, start, wait, write_bytes }
+import server/scenarios {
+  checkpoint, power_loss, send_sigterm, set_disk_fault, start, wait, write_bytes,
+}
 
 with scenarios
 
@@ -20,10 +23,14 @@ const town = """
 
 // Starts the server, and signs in the connection named "official".
 fn with_server(scenario: fn()) {
-  scenarios.run(main, settings: ["--listen", "127.0.0.1:8090", "TOKENS=ann:{token}"], () => {
-    sign_in("official")
-    scenario()
-  })
+  scenarios.run(
+    main,
+    settings: ["--listen", "127.0.0.1:8090", "--search-time", "500ms", "TOKENS=ann:{token}"],
+    () => {
+      sign_in("official")
+      scenario()
+    },
+  )
 }
 
 fn sign_in(connection: Str) { expect send(connection, "AUTH {token}") == "OK" }
@@ -226,5 +233,82 @@ test "a shutdown doesn't wait for a scoreboard" {
     send_sigterm()
     expect since.exit_codes() == [0]
     expect checkpoint().at - since.at < 1000
+  })
+}
+
+// The hawks lead, but one of the two teams behind them has to win g1.
+const close_race = """
+  LEAGUE spots=1 win=2 ot_loss=1
+  TEAM hawks 11
+  TEAM bears 10
+  TEAM otters 10
+  TEAM wolves 0
+  TEAM foxes 0
+  GAME g1 bears otters
+  GAME g2 wolves foxes
+  END
+  """
+
+// Opens a call, and returns the last thing that it's told once the searches are done.
+fn final_word(connection: Str, team: Str) -> Text {
+  told = send(connection, "ASK {team}") + "\n" + receive(connection)
+  told.trim_end().lines().last() else panic("the call got no answer")
+}
+
+test "a search settles what the bounds can't, and its answer outlasts a score and a restart" {
+  with_server(() => {
+    expect send("official", close_race) == "OK"
+    expect final_word("scoreboard", "hawks") == "CALL hawks eliminated by=search"
+    expect send("official", "FINAL g2 1 0") == "OK"
+    expect receive("scoreboard") == ""
+
+    power_loss()
+    start([])
+    expect final_word("another", "hawks") == "CALL hawks eliminated by=search"
+  })
+}
+
+test "a search never answers for a league that has replaced its own" {
+  with_server(() => {
+    sign_in("other")
+    easier = close_race.replace("hawks 11", "hawks 12")
+    _ = simulate(only: [], () => {
+      tasks.all(
+        () => send("official", "{close_race}\n{easier}"),
+        () => send("other", "FINAL g2 1 0"),
+      )
+    })
+
+    expect final_word("scoreboard", "hawks").starts_with("CALL hawks tiebreak by=search level=g1:")
+  })
+}
+
+test "questions are still settled when the disk is full, though no score can be saved" {
+  with_server(() => {
+    expect send("official", close_race) == "OK"
+    send_sigterm()
+    set_disk_fault(:full)
+    start([])
+
+    sign_in("later")
+    expect send("later", "FINAL g1 1 0") == "ERR down"
+    expect final_word("scoreboard", "hawks") == "CALL hawks eliminated by=search"
+  })
+}
+
+// The hawks have finished, a point ahead of 63 rivals, who meet in 21 round robins of three. At
+// least two from each will pass them, but the search has too many ways to pick those two.
+fn hard_race() -> Text {
+  teams = List.filled_by(63, i => "TEAM t{i} 10")
+  games = List.filled_by(63, i => "GAME g{i} t{i} t{i / 3 * 3 + (i + 1) % 3}")
+  "LEAGUE spots=42 win=2\nTEAM hawks 11\n{(teams + games).join("\n")}\nEND"
+}
+
+test "a search that runs out of time answers undecided" {
+  // The hawks have two questions, and each stop counts twice: in the search and in its helper.
+  sim.allow_panics(4)
+  with_server(() => {
+    expect send("official", hard_race()) == "OK"
+    expect final_word("scoreboard", "hawks") == "CALL hawks undecided"
   })
 }

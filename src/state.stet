@@ -2,6 +2,7 @@
 import server/saved_state
 import server/store
 import ./board { Board }
+import ./finding { Finding }
 import ./league { League }
 import ./points { Outcome }
 import ./rejection { Rejection }
@@ -55,6 +56,11 @@ pub fn State.record_final(edit self, name: Str, outcome: Outcome) {
   next = board.after_final(game, outcome) else return
   @seasons.put(only_row, next.season)
   @publish(next, edition)
+}
+
+pub fn State.record_finding(edit self, finding: Finding) {
+  Snapshot { board, edition, .. } = @latest() else panic("a search needs a league")
+  if board.after_search(finding) is some(next) { @publish(next, edition) }
 }
 
 fn State.publish(edit self, take board: Board, edition: Int) {
