@@ -38,31 +38,22 @@ pub fn Branch.whole(puzzle: Puzzle) -> Branch {
   }
 }
 
-pub fn Branch.with_fate(self, team: Size, fate: Fate) -> Branch {
-  var fates = copy @fates
-  fates[team] = fate
-  Branch { fates, picks: @picks }
-}
-
-pub fn Branch.with_pick(self, game: Size, choice: Choice) -> Branch {
-  var picks = copy @picks
-  picks[game] = choice
-  Branch { fates: @fates, picks }
-}
-
-// Returns the branch with every open team held within its room if no more may go over, or none if
-// too many are over already.
-pub fn Branch.narrowed(self, puzzle: Puzzle) -> Branch? {
+// Holds every open team within its room if no more may go over. Returns false if too many are over
+// already.
+pub fn Branch.narrow(edit self, puzzle: Puzzle) -> Bool {
+  claim @picks == old @picks
   claim every taken: List<Choice> {
-    if @has_solution(puzzle, taken) { result is some(rest) and rest.has_solution(puzzle, taken) }
+    if (old self).has_solution(puzzle, taken) { result and @has_solution(puzzle, taken) }
   } by {
-    if @has_solution(puzzle, taken) { assumed_over_are_over(self, puzzle, taken) }
+    if (old self).has_solution(puzzle, taken) { assumed_over_are_over(old self, puzzle, taken) }
   }
 
   over = @fates.count(fate => fate is :over)
-  if over > puzzle.spare { return none }
-  if over < puzzle.spare { return self }
-  Branch { fates: @fates.map(fate => if fate is :open { :within } else { fate }), picks: @picks }
+  if over == puzzle.spare {
+    @fates = @fates.map(fate => if fate is :open { :within } else { fate })
+  }
+
+  over <= puzzle.spare
 }
 
 // Returns true if the teams in a group all have to stay within their room, and their games have to

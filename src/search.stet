@@ -19,35 +19,58 @@ pub fn find_example(season: Season, question: Question) -> Results? {
   }
 
   puzzle = Puzzle(season, question)
-  outcomes = try explore(puzzle, Advisor(puzzle), Branch.whole(puzzle))
+  var branch = Branch.whole(puzzle)
+  outcomes = try explore(puzzle, Advisor(puzzle), edit branch)
   results = puzzle.results(season, question, outcomes)
   if not check_example(season, question, results) { panic("a solution doesn't reach the goal") }
   results
 }
 
+// Returns a solution, or else none with the branch as it was. The branch is edited in place, since
+// the search can go a level deeper for every game, and a copy at each level would fill the memory.
 // allow(may-not-terminate): each level decides a team or a game that was still open.
-fn explore(puzzle: Puzzle, advisor: Advisor, assumed: Branch) -> List<Outcome>? {
-  claim if result is none { assumed.is_dead_end(puzzle) }
+fn explore(puzzle: Puzzle, advisor: Advisor, edit branch: Branch) -> List<Outcome>? {
+  claim if result is none { branch == old branch and branch.is_dead_end(puzzle) }
 
-  branch = try assumed.narrowed(puzzle)
+  fates = branch.fates
+  if branch.narrow(puzzle) and take_advice(puzzle, advisor, edit branch) is some(found) {
+    return found
+  }
+
+  branch.fates = fates
+  none
+}
+
+fn take_advice(puzzle: Puzzle, advisor: Advisor, edit branch: Branch) -> List<Outcome>? {
+  claim if result is none { branch == old branch and branch.is_dead_end(puzzle) }
+
   match advisor.advise(puzzle, branch) {
-    :solved(outcomes) => outcomes
+    :solved(outcomes) => return outcomes
     :overloaded(group) => {
       if not branch.is_overloaded(puzzle, group) { panic("the advisor's group has enough room") }
-      none
     }
-    :decide_team(team) => explore(puzzle, advisor, branch.with_fate(team, :over))
-      else explore(puzzle, advisor, branch.with_fate(team, :within))
+    :decide_team(team) => {
+      if branch.fates[team] is not :open { panic("the advisor's team is already decided") }
+      branch.fates[team] = :over
+      if explore(puzzle, advisor, edit branch) is some(found) { return found }
+      branch.fates[team] = :within
+      if explore(puzzle, advisor, edit branch) is some(found) { return found }
+      branch.fates[team] = :open
+    }
     :decide_game(game) => {
+      if branch.picks[game] is not none { panic("the advisor's game is already decided") }
       for tried, choice in puzzle.choices {
+        invariant branch == old branch
         invariant every taken: List<Choice> {
           if branch.has_solution(puzzle, taken) { not puzzle.choices[..tried].has(taken[game]) }
         }
 
-        if explore(puzzle, advisor, branch.with_pick(game, choice)) is some(found) { return found }
+        branch.picks[game] = choice
+        if explore(puzzle, advisor, edit branch) is some(found) { return found }
+        branch.picks[game] = none
       }
-
-      none
     }
   }
+
+  none
 }
