@@ -5,9 +5,9 @@
 // any way. That's a maximum flow. For the usual hockey systems every such split is a real outcome,
 // so the search only has to decide which rivals go over.
 import graph { Network }
-import ./branch { Branch, Fate, least_load_on }
+import ./branch { Branch, Fate, least_load_on, load_on }
 import ./points { Outcome }
-import ./puzzle { Choice, Puzzle }
+import ./puzzle { Choice, Pairing, Puzzle }
 
 pub type Advice =
   | solved(List<Outcome>)   // an outcome for each of the puzzle's games
@@ -121,49 +121,79 @@ fn open_teams(branch: Branch) -> List<Size> {
   List.filled_by(branch.fates.size, team => Size(team)).filter(team => branch.fates[team] is :open)
 }
 
-// Gives each game the real outcome that best fits the plan. If that puts too many teams over, there
-// is more to decide.
+// Turns a plan into real outcomes. If that puts too many teams over, there is more to decide.
 fn follow(puzzle: Puzzle, branch: Branch, take plan: Plan) -> Advice {
-  var outcomes = List<Outcome>(), slack = take plan.slack
-  for index, game in puzzle.games {
-    slack[game.home] += plan.loads[index].0
-    slack[game.away] += plan.loads[index].1
-    choice = branch.picks[index] else best_fit(
-      puzzle.choices,
-      limit_of(branch, slack, game.home),
-      limit_of(branch, slack, game.away),
-    )
-    slack[game.home] -= choice.home
-    slack[game.away] -= choice.away
-    outcomes.push(choice.outcome)
+  var outcomes = plan.fit_real_outcomes(puzzle, branch)
+  while plan.teams_over() > puzzle.spare {
+    before = plan.overflow(branch)
+    outcomes = plan.fit_real_outcomes(puzzle, branch)
+    if plan.overflow(branch) >= before { break }
   }
 
-  if slack.count(left => left < 0) <= puzzle.spare { return :solved(outcomes) }
-  if open_teams(branch).min_by(team => slack[team]) is some(team) { return :decide_team(team) }
+  if plan.teams_over() <= puzzle.spare { return :solved(outcomes) }
+  if open_teams(branch).min_by(team => plan.slack[team]) is some(team) { return :decide_team(team) }
 
-  var tightest: Size? = none, least = Int.max_value()
-  for index, game in puzzle.games {
-    if branch.picks[index] is not none
-        or branch.fates[game.home] is :over
-        or branch.fates[game.away] is :over {
-      continue
-    }
-
-    if min(slack[game.home], slack[game.away]) < least {
-      least = min(slack[game.home], slack[game.away])
-      tightest = index
-    }
-  }
+  tightest = open_games(puzzle, branch).min_by(index => {
+    min(plan.slack[puzzle.games[index].home], plan.slack[puzzle.games[index].away])
+  })
 
   :decide_game(tightest else panic("a plan with no game left to decide is exact"))
 }
 
-// A team that's over anyway can take any load.
-fn limit_of(branch: Branch, slack: [Int], team: Size) -> Int {
-  if branch.fates[team] is :over { Int.max_value() } else { slack[team] }
+// A game against a team that's over needs no deciding, since that team can take all of its load.
+fn open_games(puzzle: Puzzle, branch: Branch) -> List<Size> {
+  var open = List<Size>()
+  for index, game in puzzle.games {
+    is_contested = branch.fates[game.home] is not :over and branch.fates[game.away] is not :over
+    if branch.picks[index] is none and is_contested { open.push(index) }
+  }
+
+  open
 }
 
-fn best_fit(choices: [Choice], home_slack: Int, away_slack: Int) -> Choice {
-  choices.max_by(choice => min(home_slack - choice.home, away_slack - choice.away))
-    else panic("a game always has an outcome")
+// Gives each game in turn the outcome that suits its teams best, with the other games as they are.
+fn Plan.fit_real_outcomes(edit self, puzzle: Puzzle, branch: Branch) -> List<Outcome> {
+  var outcomes = List<Outcome>()
+  for index, game in puzzle.games {
+    @slack[game.home] += @loads[index].0
+    @slack[game.away] += @loads[index].1
+    choice = branch.picks[index] else @best_fit(puzzle, branch, game)
+    @slack[game.home] -= choice.home
+    @slack[game.away] -= choice.away
+    @loads[index] = (choice.home, choice.away)
+    outcomes.push(choice.outcome)
+  }
+
+  outcomes
+}
+
+// Prefers the least overflow, and then the least load on the teams that have to stay within room.
+fn Plan.best_fit(self, puzzle: Puzzle, branch: Branch, game: Pairing) -> Choice {
+  (home_counts, away_counts) =
+    (branch.fates[game.home] is not :over, branch.fates[game.away] is not :over)
+  puzzle.choices.min_by(choice => {
+    home_slack = if home_counts { @slack[game.home] - choice.home } else { Int.max_value() }
+    away_slack = if away_counts { @slack[game.away] - choice.away } else { Int.max_value() }
+    (
+      cost_of(home_slack) + cost_of(away_slack),
+      load_on(choice, home_counts, away_counts),
+      -min(home_slack, away_slack),
+    )
+  }) else panic("a game always has an outcome")
+}
+
+fn Plan.teams_over(self) -> Int { @slack.count(left => left < 0) }
+
+fn Plan.overflow(self, branch: Branch) -> i128 {
+  var total: i128 = 0
+  for team, left in @slack {
+    if branch.fates[team] is not :over { total += cost_of(left) }
+  }
+
+  total
+}
+
+// Squaring an overflow spreads it out, until it reaches teams that have room for it.
+fn cost_of(slack: Int) -> i128 {
+  if slack < 0 { i128(slack) * slack } else { 0 }
 }

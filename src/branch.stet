@@ -103,7 +103,7 @@ pub fn Branch.is_overloaded(self, puzzle: Puzzle, group: [Bool]) -> Bool {
   load > room
 }
 
-fn load_on(choice: Choice, has_home: Bool, has_away: Bool) -> Int {
+pub fn load_on(choice: Choice, has_home: Bool, has_away: Bool) -> Int {
   (if has_home { choice.home } else { 0 }) + (if has_away { choice.away } else { 0 })
 }
 

@@ -46,3 +46,14 @@ fn expect_agreement(season: Season) {
 test "the search agrees with playing out every ending" (seed: Int) {
   expect_agreement(fixtures.close_race(seed))
 }
+
+test "an example is found at once when hundreds of games have to be mostly ties" {
+  var lines = List.filled_by(20, i => "TEAM t{i} 0")
+  for game in 0..600 {
+    lines.push("GAME g{game} t{game % 20} t{(game + 1 + game / 20 % 19) % 20}")
+  }
+
+  season =
+    fixtures.season_of("spots=1 win=3 tie=1", "{lines.join("\n")}\nTEAM us {each(61, 65, 75)}")
+  expect find_example(season, Question { team: 20, goal: :through }) is not none
+}
