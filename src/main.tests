@@ -312,3 +312,19 @@ test "a search that runs out of time answers undecided" {
     expect final_word("scoreboard", "hawks") == "CALL hawks undecided"
   })
 }
+
+test "playing out the results that a team was given really puts it through" {
+  with_town(() => {
+    team = each("bears", "otters", "hawks")
+    told = send("fan", "ASK {team}")
+    through = told.words().filter_map(word => word.strip_prefix("through=")).first()
+      else panic("the team was given no results")
+    for result in through.split(',') {
+      score = result.replace(":home", " 1 0").replace(":away", " 0 1").replace("_ot", " OT")
+      expect send("official", "FINAL {score}") == "OK"
+    }
+
+    expect not send("official", "SHOW").contains("GAME")
+    expect send("official", "ASK {team}") == "CALL {team} clinched by=bounds through="
+  })
+}

@@ -1,3 +1,4 @@
+import random
 import ./bounds
 import ./fixtures
 import ./model
@@ -56,4 +57,20 @@ test "an example is found at once when hundreds of games have to be mostly ties"
   season =
     fixtures.season_of("spots=1 win=3 tie=1", "{lines.join("\n")}\nTEAM us {each(61, 65, 75)}")
   expect find_example(season, Question { team: 20, goal: :through }) is not none
+}
+
+// In these systems, some ways to split a game's load aren't real outcomes.
+const uneven_systems: List<Text> = ["win=3 tie=1", "win=5 tie=3", "win=5 ot_win=3 ot_loss=1"]
+
+test "it also agrees when a finished team depends on six games among a few rivals" (seed: Int) {
+  var rng = random.new(seed)
+  rivals = 3 + rng.below(2)
+  var lines = List.filled_by(rivals, i => "TEAM t{i} {rng.below(4)}")
+  lines.push("TEAM us {4 + rng.below(9)}")
+  for game in 0..6 {
+    lines.push("GAME g{game} t{game % rivals} t{(game + 1 + rng.below(rivals - 1)) % rivals}")
+  }
+
+  system = uneven_systems[rng.below(uneven_systems.size)]
+  expect_agreement(fixtures.season_of("spots={1 + rng.below(rivals)} {system}", lines.join("\n")))
 }
