@@ -1,0 +1,141 @@
+// Tries the built server on what a simulation can't show: the largest league with many scoreboards,
+// and searches that really use up their time.
+import exec
+import net
+import settings
+import tasks
+import server/listener
+
+const token: Literal = "a-token-for-this-script"
+const teams = 64
+const games = 4_000
+const spots = 16
+
+fn check(holds: Bool, what: Str) {
+  if not holds { panic("expected that {what}") }
+}
+
+fn next_line(edit client: listener.Connection) -> Text { client.read_line(1 << 20).utf8_lossy() }
+
+fn request(edit client: listener.Connection, text: Str) -> Text {
+  client.send("{text}\n")
+  next_line(edit client)
+}
+
+// Opens a call, and returns its first verdict that isn't "searching".
+fn settled_verdict(edit client: listener.Connection, team: Str) -> Text {
+  var line = request(edit client, "ASK {team}")
+  while line.starts_with("CALL {team} searching") { line = next_line(edit client) }
+
+  line
+}
+
+fn with_client(port: net.Port, work: fn(edit listener.Connection) fails listener.EndReason) {
+  socket = net.connect("127.0.0.1", port)
+  var client = listener.wrap_outgoing(socket.id(), 60s)
+  work(edit client)
+}
+
+fn publish(port: net.Port, sheet: Str) {
+  with_client(port, official => {
+    check(request(edit official, "AUTH {token}") == "OK", "the token is accepted")
+    check(request(edit official, sheet) == "OK", "the league is accepted")
+  })
+}
+
+// ## The largest league
+
+fn starting_points(team: Int) -> Int { 8 * team }
+
+fn teams_in(game: Int) -> (Int, Int) { (game % teams, (game + 1 + game / teams) % teams) }
+
+fn largest_league() -> Text {
+  var sheet = "LEAGUE spots={spots} win=2 ot_loss=1\n"
+  for team in 0..teams { sheet.add("TEAM t{team} {starting_points(team)}\n") }
+
+  for game in 0..games {
+    (home, away) = teams_in(game)
+    sheet.add("GAME g{game} t{home} t{away}\n")
+  }
+
+  sheet + "END"
+}
+
+// Adds up the results as a fan would, with none of the server's code.
+fn puts_through(team: Int, results: Str) -> Bool {
+  var totals = List.filled_by(teams, starting_points)
+  items = results.split(',').list()
+  for game, item in items {
+    (home, away) = teams_in(game)
+    (for_home, for_away) = match item.strip_prefix("g{game}:") {
+      some("home") => (2, 0)
+      some("away") => (0, 2)
+      some("home_ot") => (2, 1)
+      some("away_ot") => (1, 2)
+      else => return false
+    }
+
+    totals[home] += for_home
+    totals[away] += for_away
+  }
+
+  items.size == games and totals.count(total => total >= totals[team]) <= spots
+}
+
+fn check_verdict(team: Int, line: Str) {
+  match line.words().list()[2..] {
+    ["alive", through, _] | ["clinched", _, through] => {
+      check(puts_through(team, through.trim_prefix("through=")), "t{team}'s results put it through")
+    }
+    ["eliminated" | "tiebreak", ..] => check(team < teams - spots, "t{team} still has a chance")
+    else => panic("t{team} has no verdict")
+  }
+}
+
+fn try_largest_league(port: net.Port) {
+  publish(port, largest_league())
+  _ = tasks.map_index(teams, team => {
+    with_client(port, fan => check_verdict(team, settled_verdict(edit fan, "t{team}")))
+  })
+}
+
+// ## Running out of time
+
+// The hawks' 63 rivals meet in 21 round robins of three, which is too much for the search.
+fn hard_league() -> Text {
+  var sheet = "LEAGUE spots=42 win=2\nTEAM hawks 11\n"
+  for i in 0..63 { sheet.add("TEAM t{i} 10\n") }
+  for i in 0..63 { sheet.add("GAME g{i} t{i} t{i / 3 * 3 + (i + 1) % 3}\n") }
+
+  sheet + "END"
+}
+
+fn try_hard_league(port: net.Port) {
+  publish(port, hard_league())
+  with_client(port, fan => {
+    check(request(edit fan, "ASK hawks") == "CALL hawks searching", "the hawks need a search")
+    check(request(edit fan, "ASK t0").starts_with("CALL t0 alive"), "others don't wait for it")
+    check(next_line(edit fan) == "CALL hawks undecided", "it runs out of time")
+  })
+
+  // The server is then stopped with this search under way.
+  publish(port, hard_league())
+}
+
+fn main() {
+  program = Env.get("PROGRAM") else panic("PROGRAM isn't set")
+  port = settings.port("PORT") else panic("PORT isn't set")
+  command = exec.any_program(program, ["--listen", "127.0.0.1:{port}", "--search-time", "2s"])
+  start = exec.Start {
+    output: :pipe,
+    error: :inherit,
+    settings: [exec.EnvVar { name: "TOKENS", value: "ann:{token}" }],
+  }
+
+  :started(server) = exec.start(command, start) else panic("the server didn't start")
+  if Exec.stream(server, :output)?.next() is none { panic("the server didn't start") }
+
+  try_largest_league(port)
+  try_hard_league(port)
+  check(exec.stop(server, :term, 10s) is :exited(0), "the server stops cleanly")
+}
