@@ -52,6 +52,14 @@ pub fn Board.answer(self, question: Question) -> Answer {
 pub fn Board.after_final(self, game: Size, outcome: Outcome) -> Board? fails Rejection {
   require game < @season.finals.size
 
+  claim if succeeds {
+    match result {
+      some(next) => next.season.league == @season.league
+        and next.season.finals == @season.finals.with_item_at(game, outcome)
+      none => @season.finals[game] == outcome
+    }
+  }
+
   // **Restarts.** A score leaves an answer in place unless it spoils that answer's evidence.
   claim if succeeds and result is some(next) {
     next.entries.size == @entries.size and every at, entry in @entries {
@@ -78,6 +86,8 @@ pub fn Board.after_final(self, game: Size, outcome: Outcome) -> Board? fails Rej
 // Returns the board with a search's answer on it, or none if that's of no use any more. An answer
 // that scores have overtaken is treated as if it had been on the board when they came in.
 pub fn Board.after_search(self, finding: Finding) -> Board? {
+  claim if result is some(next) { next.season == @season }
+
   if not @season.follows(finding.season) { return none }
   at = try @entries.find_where(entry => entry.question == finding.question)
   if @entries[at].answer is not :searching { return none }
