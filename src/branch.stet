@@ -46,8 +46,6 @@ pub fn Branch.narrow(edit self, puzzle: Puzzle) -> Bool {
   claim @picks == old @picks
   claim every taken: List<Choice> {
     if (old self).has_solution(puzzle, taken) { result and @has_solution(puzzle, taken) }
-  } by {
-    if (old self).has_solution(puzzle, taken) { assumed_over_are_over(old self, puzzle, taken) }
   }
 
   over = @fates.count(fate => fate is :over)
@@ -68,6 +66,7 @@ pub fn Branch.is_overloaded(self, puzzle: Puzzle, group: [Bool]) -> Bool {
 
   var room = 0
   for team, is_member in group {
+    // This is the sum that `group_has_room` compares the load with.
     invariant room
       == range_list(0, team).sum(done => if group[done] { puzzle.room[done] } else { 0 })
     invariant every done in 0..team {

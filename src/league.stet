@@ -46,7 +46,6 @@ pub fn League.tally(self, awards: [Awards]) -> List<Int> {
 
   var totals: List<Int> = @teams.map(team => Int(team.points))
   for at, game in @games {
-    invariant totals.size == @teams.size
     invariant every team in 0..@teams.size {
       totals[team]
         == @teams[team].points

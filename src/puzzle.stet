@@ -138,8 +138,6 @@ fn games_between_rivals(season: Season, team: Size) -> List<Pairing> {
 
   var games = List<Pairing>()
   for at, game in season.league.games {
-    invariant games == pairings(season, team, at)
-
     if season.finals[at] is none and game.home != team and game.away != team {
       games.push(Pairing { at, home: game.home, away: game.away })
     }

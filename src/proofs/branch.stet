@@ -51,14 +51,3 @@ proof fn shares_add_up(game: Pairing, choice: Choice, group: [Bool], teams: Int)
       game.away < teams and group[game.away],
     )
 }
-
-// Every team that a solution has over is counted against the puzzle's spare places.
-proof fn assumed_over_are_over(branch: Branch, puzzle: Puzzle, taken: [Choice]) {
-  require branch.has_solution(puzzle, taken)
-  claim branch.fates.count(fate => fate is :over) <= puzzle.spare
-  claim every team, fate in branch.fates {
-    if fate is :open and puzzle.load(taken, team) > puzzle.room[team] {
-      branch.fates.count(other => other is :over) < puzzle.spare
-    }
-  }
-}

@@ -201,6 +201,4 @@ proof fn a_solution_scales(puzzle: Puzzle, taken: [Choice], unit: Int, scaled: P
   prove every team, room in puzzle.room {
     if scaled.load(lighter, team) > scaled.room[team] { puzzle.load(taken, team) > room }
   }
-
-  prove scaled.is_solved_by(lighter)
 }
