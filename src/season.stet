@@ -73,6 +73,10 @@ pub fn Season.follows(self, earlier: Season) -> Bool {
 // Returns the results, with the real outcome in place for each game that has been played.
 pub fn Season.with_finals(self, results: [Outcome]) -> List<Outcome> {
   require results.size == @finals.size
+  claim result.size == results.size
+  claim every game, final in @finals {
+    if final is some(outcome) { result[game] == outcome } else { result[game] == results[game] }
+  }
 
   List.filled_by(results.size, game => @finals[game] else results[game])
 }
