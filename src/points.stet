@@ -36,11 +36,20 @@ pub data Awards { home: Award, away: Award }
 // How a game ends. A case names the winner, and "ot" is overtime or a shootout.
 pub type Outcome = home | away | home_ot | away_ot | tie
 
-pub fn Scoring.allows(self, outcome: Outcome) -> Bool { outcome is not :tie or @tie is not none }
+pub fn Scoring.allows(self, outcome: Outcome) -> Bool {
+  // The proofs only consider the outcomes that this allows, so it mustn't leave one out.
+  claim result == (outcome is :home | :away | :home_ot | :away_ot or @tie is not none)
+
+  outcome is not :tie or @tie is not none
+}
 
 // Only ask about an outcome that the league allows.
 pub fn Scoring.awards(self, outcome: Outcome) -> Awards {
   claim @loss <= result.home <= @win and @loss <= result.away <= @win
+
+  // A team never gets less than the one that it beat.
+  claim if outcome is :home | :home_ot { result.home >= result.away }
+  claim if outcome is :away | :away_ot { result.away >= result.home }
 
   match outcome {
     :home => Awards { home: @win, away: @loss }
@@ -52,11 +61,44 @@ pub fn Scoring.awards(self, outcome: Outcome) -> Awards {
 }
 
 pub fn outcome_of(home_goals: Int, away_goals: Int, is_overtime: Bool) -> Outcome {
+  claim (result is :home | :home_ot) == (home_goals > away_goals)
+  claim (result is :away | :away_ot) == (away_goals > home_goals)
+  claim (result is :home_ot | :away_ot) == (is_overtime and home_goals != away_goals)
+
   if home_goals == away_goals { return :tie }
   match (home_goals > away_goals, is_overtime) {
     (true, false) => :home
     (true, true) => :home_ot
     (false, false) => :away
     (false, true) => :away_ot
+  }
+}
+
+// What the league's system gives one team for a score, whether it played at home or away.
+pub spec fn Scoring.earned(self, scored: Int, conceded: Int, is_overtime: Bool) -> Award? {
+  if scored > conceded {
+    return if is_overtime { @overtime_win } else { @win }
+  }
+
+  if scored < conceded {
+    return if is_overtime { @overtime_loss } else { @loss }
+  }
+
+  @tie
+}
+
+// **Awards.** Each team gets what the league's system gives for its own side of the score. A score
+// is only ruled out if the system has no award for it.
+pub proof fn each_team_gets_what_it_earned(
+  scoring: Scoring,
+  home_goals: Int,
+  away_goals: Int,
+  is_overtime: Bool,
+) {
+  spec outcome = outcome_of(home_goals, away_goals, is_overtime)
+  claim scoring.allows(outcome) == (scoring.earned(home_goals, away_goals, is_overtime) is not none)
+  claim if scoring.allows(outcome) {
+    scoring.awards(outcome).home == scoring.earned(home_goals, away_goals, is_overtime)
+      and scoring.awards(outcome).away == scoring.earned(away_goals, home_goals, is_overtime)
   }
 }

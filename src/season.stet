@@ -16,6 +16,9 @@ pub type Season {
 pub Season is store.Row
 
 pub fn Season.new(take league: League) -> Season {
+  claim result.league == old league and every final in result.finals { final is none }
+  claim every team, entry in result.league.teams { result.total(team, 0) == entry.points }
+
   finals = List<Outcome?>.filled(league.games.size, none)
   Season { league, finals }
 }
@@ -27,6 +30,7 @@ pub fn Season.record(edit self, game: Size, outcome: Outcome) -> Bool fails Reje
   // **Scores.** A game's first score is accepted, and nothing ever changes it or another game's.
   claim succeeds
     == (@league.scoring.allows(outcome) and (old @finals[game] else outcome) == outcome)
+  claim if succeeds { result == (old @finals[game] is none) }
   claim @league == old @league
   claim @finals == if succeeds { (old @finals).with_item_at(game, outcome) } else { old @finals }
 
@@ -61,7 +65,14 @@ pub fn Season.awards(self, final: Outcome?, unplayed: Award) -> Awards {
 }
 
 // Whether this is the earlier season, with perhaps some more scores.
+pub spec fn Season.keeps_scores_of(self, earlier: Season) -> Bool {
+  @league == earlier.league
+    and every game, final in earlier.finals { final is none or @finals[game] == final }
+}
+
 pub fn Season.follows(self, earlier: Season) -> Bool {
+  claim result == @keeps_scores_of(earlier)
+
   if @league != earlier.league { return false }
   for game, final in earlier.finals {
     if final is not none and @finals[game] != final { return false }
@@ -79,4 +90,33 @@ pub fn Season.with_finals(self, results: [Outcome]) -> List<Outcome> {
   }
 
   List.filled_by(results.size, game => @finals[game] else results[game])
+}
+
+// **Counted once.** A game's first score adds its awards to its two teams' points, and to nobody
+// else's. The same score again adds nothing.
+pub proof fn a_score_counts_once(
+  before: Season,
+  after: Season,
+  game: Size,
+  outcome: Outcome,
+  team: Size,
+) {
+  require game < before.finals.size, team < before.league.teams.size
+  require after.league == before.league, after.finals == before.finals.with_item_at(game, outcome)
+
+  spec gain = after.total(team, 0) - before.total(team, 0)
+  spec awards = before.league.scoring.awards(outcome)
+  spec played = before.league.games[game]
+  claim if before.finals[game] is none {
+    gain
+      == if team == played.home {
+        awards.home
+      } else if team == played.away {
+        awards.away
+      } else {
+        0
+      }
+  }
+
+  claim if before.finals[game] == outcome { gain == 0 }
 }

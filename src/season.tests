@@ -22,3 +22,13 @@ test "tenths of a point add up exactly" {
 
   expect season.standings() == [600, 600]
 }
+
+test "a season only follows one whose league and scores it has kept" {
+  var home_win = fixtures.town(), away_win = fixtures.town()
+  _ = home_win.record(0, :home)
+  _ = away_win.record(0, :away)
+  expect home_win.follows(fixtures.town())
+  expect not fixtures.town().follows(home_win)
+  expect not away_win.follows(home_win)
+  expect not fixtures.hidden_elimination().follows(fixtures.town())
+}
