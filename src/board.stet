@@ -27,34 +27,45 @@ pub type Board { pub readonly season: Season, pub readonly entries: List<Entry> 
     entry.question.team < @season.league.teams.size
       and is_right(@season, entry.question, entry.answer)
   }
+  // Each of a team's questions has exactly one entry.
+  claim @entries.size == goal_count * @season.league.teams.size
+  claim every at, entry in @entries { position(entry.question) == at }
+
+const goal_count = Goal.all.size
+
+// Where a question is among a board's entries.
+pub fn position(question: Question) -> Int { goal_count * question.team + Int(question.goal) }
 
 pub fn Board.new(take season: Season) -> Board {
-  var entries = List<Entry>()
-  for team in 0..season.league.teams.size {
-    for goal in Goal.all {
-      question = Question { team, goal }
-      entries.push(Entry { question, answer: first_answer(season, question) })
-    }
-  }
+  claim result.season == old season
+  claim every entry in result.entries { entry.answer is not :undecided }
+
+  entries = List.filled_by(goal_count * season.league.teams.size, at => {
+    question = Question { team: at / goal_count, goal: Goal.all[at % goal_count] }
+    Entry { question, answer: first_answer(season, question) }
+  })
 
   Board { season, entries }
 }
 
 pub fn Board.answer(self, question: Question) -> Answer {
+  require question.team < @season.league.teams.size
+  claim @entries[position(question)] == Entry { question, answer: result }
   claim is_right(@season, question, result)
 
-  entry = @entries.first_where(entry => entry.question == question)
-    else panic("each of the league's teams has all three questions")
-  entry.answer
+  @entries[position(question)].answer
 }
 
 // Returns the board after a final score, or none if the game already had that outcome.
 pub fn Board.after_final(self, game: Size, outcome: Outcome) -> Board? fails Rejection {
   require game < @season.finals.size
 
+  claim succeeds
+    == (@season.league.scoring.allows(outcome) and (@season.finals[game] else outcome) == outcome)
   claim if succeeds {
     match result {
-      some(next) => next.season.league == @season.league
+      some(next) => @season.finals[game] is none
+        and next.season.league == @season.league
         and next.season.finals == @season.finals.with_item_at(game, outcome)
       none => @season.finals[game] == outcome
     }
@@ -86,10 +97,33 @@ pub fn Board.after_final(self, game: Size, outcome: Outcome) -> Board? fails Rej
 // Returns the board with a search's answer on it, or none if that's of no use any more. An answer
 // that scores have overtaken is treated as if it had been on the board when they came in.
 pub fn Board.after_search(self, finding: Finding) -> Board? {
-  claim if result is some(next) { next.season == @season }
+  spec asked = position(finding.question)
+
+  // **Findings.** A finding is taken whenever its question is waiting, unless it's for a season
+  // that has been replaced. It changes nothing but that question's answer.
+  claim (result is not none)
+    == (@season.keeps_scores_of(finding.season) and @answer(finding.question) is :searching)
+  claim if result is some(next) {
+    next.season == @season
+      and every at, entry in @entries { at == asked or next.entries[at] == entry }
+  }
+
+  // Its answer goes up as it is, unless there has been a score that spoils it.
+  claim if result is some(next) {
+    if @season == finding.season {
+      next.answer(finding.question) == finding.answer
+    } else {
+      is_kept_unless_spoiled(
+        @season,
+        finding.question,
+        finding.answer,
+        next.answer(finding.question),
+      )
+    }
+  }
 
   if not @season.follows(finding.season) { return none }
-  at = try @entries.find_where(entry => entry.question == finding.question)
+  at = position(finding.question)
   if @entries[at].answer is not :searching { return none }
 
   var entries = copy @entries
@@ -105,15 +139,15 @@ pub fn Board.after_search(self, finding: Finding) -> Board? {
 // Answers a question at once if that's easy, and otherwise leaves it to a search.
 fn first_answer(season: Season, question: Question) -> Answer {
   require question.team < season.league.teams.size
-  claim is_right(season, question, result)
+  claim is_right(season, question, result) and result is not :undecided
 
   if bounds.rules_out(season, question) { return :no(:bounds) }
   if bounds.obvious_example(season, question) is some(results) { :yes(results) } else { :searching }
 }
 
 // A score can't spoil a no, since it only takes endings away. It spoils an example if that stops
-// working once the real outcome is put in.
-spec fn is_kept_unless_spoiled(
+// working once the real outcome is put in. An undecided question is tried again.
+pub spec fn is_kept_unless_spoiled(
   season: Season,
   question: Question,
   before: Answer,
@@ -125,7 +159,7 @@ spec fn is_kept_unless_spoiled(
       and if is_example(season, question, season.with_finals(results)) {
         after is :yes(kept) and kept == season.with_finals(results)
       }
-    :searching | :undecided => true
+    :searching | :undecided => after is not :undecided
   }
 }
 

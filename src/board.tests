@@ -70,3 +70,11 @@ test "a finding is ignored if its question has been settled, or it's for another
   expect after(board, 0, :home).after_search(Finding.undecided(board.season, hawks_level)) is none
   expect board.after_search(Finding.by_search(fixtures.town(), hawks_level)) is none
 }
+
+test "a finding changes its own question's answer, and no other" {
+  board = Board(fixtures.hidden_elimination())
+  next = with_finding(board, Finding.by_search(board.season, hawks_level))
+  for question in model.all_questions(board.season) {
+    expect (next.answer(question) != board.answer(question)) == (question == hawks_level)
+  }
+}

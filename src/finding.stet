@@ -13,10 +13,13 @@ pub type Finding {
   // **Time limits.** A finding only says no if the goal is impossible, so a search that's cut short
   // can't eliminate anyone.
   claim is_right(@season, @question, @answer)
+  claim @question.team < @season.league.teams.size and @answer is not :searching
 
 // This can take longer than anyone would wait.
 pub fn Finding.by_search(season: Season, question: Question) -> Finding {
   require question.team < season.league.teams.size
+  claim result.season == season and result.question == question
+  claim result.answer is :yes(_) | :no(:search)
 
   answer: Answer = match search.find_example(season, question) {
     some(results) => :yes(results)
@@ -27,5 +30,8 @@ pub fn Finding.by_search(season: Season, question: Question) -> Finding {
 }
 
 pub fn Finding.undecided(season: Season, question: Question) -> Finding {
+  require question.team < season.league.teams.size
+  claim result.season == season and result.question == question and result.answer is :undecided
+
   Finding { season, question, answer: :undecided }
 }

@@ -30,12 +30,18 @@ fn serve_team(team: Size, limit: Duration) {
 }
 
 fn next_question(snapshot: Snapshot, team: Size) -> Question? {
+  claim (result is not none)
+    == (team < snapshot.board.season.league.teams.size
+      and verdict.of(snapshot.board, team) is :searching(_))
+
   if team >= snapshot.board.season.league.teams.size { return none }
   verdict.next_question(snapshot.board, team)
 }
 
 // Returns none if it's canceled.
 fn search_within(limit: Duration, season: Season, question: Question) -> Finding? {
+  claim if result is some(finding) { finding.season == season and finding.question == question }
+
   tasks.isolated(
     limits: tasks.Limits { cpu: :total(limit) },
     () => cores.compute(() => Finding.by_search(season, question)),

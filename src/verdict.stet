@@ -1,7 +1,7 @@
 // What a team is told, put together from the answers to its three questions.
 import ./board { Board, Method }
 import ./points { Outcome }
-import ./questions { Question, Results, can_end_with, is_example, is_impossible }
+import ./questions { Goal, Question, Results, can_end_with, is_example, is_impossible }
 import ./season { Season }
 
 // A team whose verdict isn't settled may still have results that put it through.
@@ -36,6 +36,15 @@ pub fn of(board: Board, team: Size) -> Verdict {
   // **Verdicts.** Whatever a team is told is true of the season as it stands.
   claim is_true(board.season, team, result)
 
+  // A team is shown how it can get through as soon as that's known.
+  spec known = board.answer(Question { team, goal: :through })
+  claim if result is :searching(none) | :undecided(none) { known is not :yes(_) }
+
+  // It's only left undecided by a search that ran out of time.
+  claim if result is :undecided(_) {
+    any goal in Goal.all { board.answer(Question { team, goal }) is :undecided }
+  }
+
   through = board.answer(Question { team, goal: :through })
   level = board.answer(Question { team, goal: :level })
   miss = board.answer(Question { team, goal: :miss })
@@ -55,6 +64,12 @@ pub fn of(board: Board, team: Size) -> Verdict {
 // all three answered.
 pub fn next_question(board: Board, team: Size) -> Question? {
   require team < board.season.league.teams.size
+
+  // **Waiting.** A team is told `searching` just when it has an open question to search.
+  claim (result is not none) == (of(board, team) is :searching(_))
+  claim if result is some(question) {
+    question.team == team and board.answer(question) is :searching
+  }
 
   through = Question { team, goal: :through }
   match of(board, team) {
