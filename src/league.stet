@@ -25,7 +25,30 @@ pub data League {
     games.size <= max_games,
     every game in games { game.home < teams.size and game.away < teams.size }
 
-pub fn League.find_team(self, name: Str) -> Size? { @teams.find_where(team => team.name == name) }
+// Clients know teams and games by their names, and a game that was listed twice would count twice.
+pub spec fn League.has_distinct_names(self) -> Bool {
+  @teams.all_distinct(team => team.name) and @games.all_distinct(game => game.name)
+}
+
+pub fn League.find_team(self, name: Str) -> Size? {
+  claim if result is some(at) {
+    at < @teams.size and @teams[at].name == name
+  } else {
+    every team in @teams { team.name != name }
+  }
+
+  @teams.find_where(team => team.name == name)
+}
+
+pub fn League.find_game(self, name: Str) -> Size? {
+  claim if result is some(at) {
+    at < @games.size and @games[at].name == name
+  } else {
+    every game in @games { game.name != name }
+  }
+
+  @games.find_where(game => game.name == name)
+}
 
 pub spec fn Game.share(self, team: Int, awards: Awards) -> Int {
   if team == @home { awards.home } else if team == @away { awards.away } else { 0 }

@@ -12,10 +12,18 @@ pub data BadLine { number: Int, reason: Rejection }
 type Setting = spots | win | loss | ot_win | ot_loss | tie
 
 pub fn parse(heading: Str, lines: [Text]) -> League fails BadLine {
+  // **Sheets.** No team or game is listed twice, and no line is left out.
+  claim if succeeds { result.has_distinct_names() }
+  claim if succeeds { result.teams.size + result.games.size == lines.size }
+
   (scoring, spots) = parse_heading(heading) catch reason { fail BadLine { number: 1, reason } }
 
   var teams = List<Team>(), games = List<Game>(), game_names = Set<Text>()
   for at, line in lines {
+    invariant teams.all_distinct(team => team.name) and games.all_distinct(game => game.name)
+    invariant every game in games { game_names.has(game.name) }
+    invariant teams.size + games.size == at
+
     {
       match line.words().list() {
         ["TEAM", name, total] => teams.push(parse_team(teams, name, total))

@@ -1,3 +1,5 @@
+import ./fixtures
+
 const heading = "LEAGUE spots=1 win=2"
 
 test "a sheet gives the points system, the standings and the games" {
@@ -78,4 +80,22 @@ test "a sheet is written as it's read" {
   first = "LEAGUE spots=1 win=3 loss=-1 ot_win=2 ot_loss=0.5 tie=1"
   lines: List<Text> = ["TEAM otters 20.5", "TEAM bears 0", "GAME g1 bears otters"]
   expect write(Season(parse(first, lines))) == "{first}\n{lines.join("\n")}\nEND"
+}
+
+test "a season that's shown and sent back has the same points, system and games left" (seed: Int) {
+  season = fixtures.close_race(seed)
+  lines = write(season).lines().map(line => "{line}")
+  expect lines.last() == "END"
+
+  again = parse(lines[0], lines[1..lines.size - 1])
+  expect (again.scoring, again.spots) == (season.league.scoring, season.league.spots)
+  expect again.teams.map(team => team.name) == season.league.teams.map(team => team.name)
+  expect Season(again).standings() == season.standings()
+
+  var left = List<Game>()
+  for at, game in season.league.games {
+    if season.finals[at] is none { left.push(game) }
+  }
+
+  expect again.games == left
 }

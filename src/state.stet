@@ -44,6 +44,8 @@ pub fn State.restore_board(edit self) {
 
 // Replaces the league, if there was one.
 pub fn State.set_league(edit self, league: League) {
+  proved require league.has_distinct_names()
+
   season = Season(league)
   @seasons.put(only_row, season)
   @publish(Board(season), edition: (@latest()?.edition else 0) + 1)
@@ -51,8 +53,7 @@ pub fn State.set_league(edit self, league: League) {
 
 pub fn State.record_final(edit self, name: Str, outcome: Outcome) {
   Snapshot { board, edition, .. } = @snapshot()
-  game =
-    board.season.league.games.find_where(game => game.name == name) else fail Rejection.unknown_game
+  game = board.season.league.find_game(name) else fail Rejection.unknown_game
   next = board.after_final(game, outcome) else return
   @seasons.put(only_row, next.season)
   @publish(next, edition)
