@@ -1,5 +1,6 @@
 // The calls that one connection has open. A call is told its team's verdict when it's opened, and
 // again whenever that changes.
+import ./call_line
 import ./rejection { Rejection }
 import ./state { Snapshot }
 import ./verdict { Verdict }
@@ -42,5 +43,5 @@ pub fn Calls.news(edit self, snapshot: Snapshot, name: Str) -> Text? {
 
 fn Calls.tell(edit self, snapshot: Snapshot, name: Str, team: Size, current: Verdict) -> Text {
   @by_team[name] = Told { edition: snapshot.edition, verdict: current }
-  verdict.write(snapshot.board.season, team, current)
+  call_line.write(snapshot.board.season, team, current)
 }

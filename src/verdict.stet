@@ -91,30 +91,3 @@ pub fn Verdict.with_finals(self, season: Season) -> Verdict {
     :undecided(through) => :undecided(through.map(results => season.with_finals(results)))
   }
 }
-
-pub fn write(season: Season, team: Size, verdict: Verdict) -> Text {
-  words: Text = match verdict {
-    :clinched(method, through) =>
-      "clinched by={method.name} through={write_results(season, through)}"
-    :alive(through, miss) =>
-      "alive through={write_results(season, through)} miss={write_results(season, miss)}"
-    :tiebreak(method, level) => "tiebreak by={method.name} level={write_results(season, level)}"
-    :eliminated(method) => "eliminated by={method.name}"
-    :searching(some(through)) => "searching through={write_results(season, through)}"
-    :undecided(some(through)) => "undecided through={write_results(season, through)}"
-    :searching(none) => "searching"
-    :undecided(none) => "undecided"
-  }
-
-  "CALL {season.league.teams[team].name} {words}"
-}
-
-// Lists the outcomes of the games that are still to play.
-fn write_results(season: Season, results: [Outcome]) -> Text {
-  var items = List<Text>()
-  for at, game in season.league.games {
-    if season.finals[at] is none { items.push("{game.name}:{results[at].name}") }
-  }
-
-  items.join(",")
-}

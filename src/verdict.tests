@@ -1,10 +1,14 @@
 import random
+import ./call_line
 import ./finding { Finding }
 import ./fixtures
 import ./model
 
 fn lines(board: Board) -> List<Text> {
-  List.filled_by(board.season.league.teams.size, team => write(board.season, team, of(board, team)))
+  List.filled_by(
+    board.season.league.teams.size,
+    team => call_line.write(board.season, team, of(board, team)),
+  )
 }
 
 test "a team that can qualify is given a result for each game that's left" {
@@ -86,4 +90,12 @@ test "all season long, every team gets the verdict that playing out every ending
     (game, outcome) = fixtures.next_score(board.season, edit rng)
     board = board.after_final(game, outcome) else panic("the score is new")
   }
+}
+
+test "a line names every outcome as the protocol does, and leaves out the games that are played" {
+  games = List.filled_by(6, i => "GAME g{i} a b").join("\n")
+  var season = fixtures.season_of("spots=1 win=2 tie=1", "TEAM a 0\nTEAM b 0\n{games}")
+  _ = season.record(0, :home)
+  expect call_line.write(season, 0, :undecided([:home, :tie, :away_ot, :home_ot, :away, :home]))
+    == "CALL a undecided through=g1:tie,g2:away_ot,g3:home_ot,g4:away,g5:home"
 }
