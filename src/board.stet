@@ -72,17 +72,7 @@ pub fn Board.after_final(self, game: Size, outcome: Outcome) -> Board? fails Rej
   }
 
   // **Restarts.** A score leaves an answer in place unless it spoils that answer's evidence.
-  claim if succeeds and result is some(next) {
-    next.entries.size == @entries.size and every at, entry in @entries {
-      next.entries[at].question == entry.question
-        and is_kept_unless_spoiled(
-          next.season,
-          entry.question,
-          entry.answer,
-          next.entries[at].answer,
-        )
-    }
-  }
+  claim if succeeds and result is some(next) { next.keeps_answers_of(self) }
 
   var season = copy @season
   if not season.record(game, outcome) { return none }
@@ -143,6 +133,14 @@ fn first_answer(season: Season, question: Question) -> Answer {
 
   if bounds.rules_out(season, question) { return :no(:bounds) }
   if bounds.obvious_example(season, question) is some(results) { :yes(results) } else { :searching }
+}
+
+// Whether this is the earlier board after some scores, with every answer that they didn't spoil.
+pub spec fn Board.keeps_answers_of(self, earlier: Board) -> Bool {
+  @season.keeps_scores_of(earlier.season) and every at, entry in earlier.entries {
+    @entries[at].question == entry.question
+      and is_kept_unless_spoiled(@season, entry.question, entry.answer, @entries[at].answer)
+  }
 }
 
 // A score can't spoil a no, since it only takes endings away. It spoils an example if that stops

@@ -92,6 +92,13 @@ pub fn Season.with_finals(self, results: [Outcome]) -> List<Outcome> {
   List.filled_by(results.size, game => @finals[game] else results[game])
 }
 
+// Whether two lists of results have the same outcome for every game that's still to play.
+pub fn Season.agrees_on_games_left(self, results: [Outcome], others: [Outcome]) -> Bool {
+  results.size == @finals.size
+    and others.size == @finals.size
+    and every game, final in @finals { final is not none or results[game] == others[game] }
+}
+
 // **Counted once.** A game's first score adds its awards to its two teams' points, and to nobody
 // else's. The same score again adds nothing.
 pub proof fn a_score_counts_once(

@@ -1,5 +1,7 @@
 // What a team is told, put together from the answers to its three questions.
-import ./board { Board, Method }
+part proofs/verdict
+
+import ./board { Board, Method, is_kept_unless_spoiled }
 import ./points { Outcome }
 import ./questions { Goal, Question, Results, can_end_with, is_example, is_impossible }
 import ./season { Season }
@@ -28,6 +30,22 @@ pub spec fn is_true(season: Season, team: Size, verdict: Verdict) -> Bool {
       is_example(season, through, results)
     }
   }
+}
+
+// Whether a verdict was settled, and its examples still work with the real outcomes put in. No
+// score can spoil `clinched` or `eliminated`.
+pub spec fn is_unspoiled(season: Season, team: Size, verdict: Verdict) -> Bool {
+  match verdict {
+    :clinched(_, _) | :eliminated(_) => true
+    :alive(good, bad) => still_works(season, Question { team, goal: :through }, good)
+      and still_works(season, Question { team, goal: :miss }, bad)
+    :tiebreak(_, results) => still_works(season, Question { team, goal: :level }, results)
+    :searching(_) | :undecided(_) => false
+  }
+}
+
+spec fn still_works(season: Season, question: Question, results: [Outcome]) -> Bool {
+  results.size == season.finals.size and is_example(season, question, season.with_finals(results))
 }
 
 pub fn of(board: Board, team: Size) -> Verdict {
@@ -80,14 +98,17 @@ pub fn next_question(board: Board, team: Size) -> Question? {
   }
 }
 
-// Returns the same verdict, with the real outcomes in place for the games that have been played.
-pub fn Verdict.with_finals(self, season: Season) -> Verdict {
-  match self {
-    :clinched(method, through) => :clinched(method, season.with_finals(through))
-    :alive(through, miss) => :alive(season.with_finals(through), season.with_finals(miss))
-    :tiebreak(method, level) => :tiebreak(method, season.with_finals(level))
-    :eliminated(method) => :eliminated(method)
-    :searching(through) => :searching(through.map(results => season.with_finals(results)))
-    :undecided(through) => :undecided(through.map(results => season.with_finals(results)))
+// Whether two verdicts are the same, apart from the games that have been played.
+pub fn Verdict.agrees_with(self, other: Verdict, season: Season) -> Bool {
+  match (self, other) {
+    (:clinched(method, results), :clinched(other_method, others))
+      | (:tiebreak(method, results), :tiebreak(other_method, others)) =>
+        method == other_method and season.agrees_on_games_left(results, others)
+    (:alive(good, bad), :alive(other_good, other_bad)) =>
+      season.agrees_on_games_left(good, other_good) and season.agrees_on_games_left(bad, other_bad)
+    (:searching(some(results)), :searching(some(others)))
+      | (:undecided(some(results)), :undecided(some(others))) =>
+        season.agrees_on_games_left(results, others)
+    else => self == other
   }
 }

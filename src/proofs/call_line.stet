@@ -65,3 +65,15 @@ proof fn pairs_for_game(season: Season, results: [Outcome], game: Size, count: I
 
   if count > 0 { pairs_for_game(season, results, game, count - 1) }
 }
+
+proof fn agreeing_results_read_alike(season: Season, results: [Outcome], others: [Outcome]) {
+  about listing(season, results), listing(season, others)
+  claim if season.agrees_on_games_left(results, others) {
+    listing(season, results) == listing(season, others)
+  }
+}
+
+pub proof fn agreeing_verdicts_read_alike(season: Season, verdict: Verdict, other: Verdict) {
+  require verdict.agrees_with(other, season)
+  claim verdict_words(season, verdict) == verdict_words(season, other) by { cases verdict }
+}

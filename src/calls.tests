@@ -1,0 +1,34 @@
+import ./board { Board }
+import ./finding { Finding }
+import ./fixtures
+import ./questions { Question }
+
+fn snapshot_of(board: Board, edition: Int = 1) -> Snapshot {
+  Snapshot { board: Frozen.of(board), edition, revision: 1 }
+}
+
+test "a call that's waiting for a search hears nothing until the search ends" {
+  board = Board(
+    fixtures.season_of(
+      "spots=2 win=2",
+      "TEAM a 11\nTEAM b 10\nTEAM c 10\nTEAM d 0\nTEAM e 0\nGAME g1 b c\nGAME g2 d e",
+    )
+  )
+  var calls = Calls()
+  expect calls.open(snapshot_of(board), "a") == "CALL a searching through=g1:home,g2:home"
+
+  scored = board.after_final(1, :away) else panic("the score is new")
+  expect calls.news(snapshot_of(scored), "a") is none
+
+  finding = Finding.by_search(board.season, Question { team: 0, goal: :miss })
+  settled = scored.after_search(finding) else panic("the question is open")
+  expect calls.news(snapshot_of(settled), "a") == "CALL a clinched by=search through=g1:home"
+  expect calls.news(snapshot_of(settled), "a") is none
+}
+
+test "a call is answered afresh for a new league, even if its verdict is the same" {
+  board = Board(fixtures.town())
+  var calls = Calls()
+  line = calls.open(snapshot_of(board), "wolves")
+  expect calls.news(snapshot_of(board, edition: 2), "wolves") == line
+}
