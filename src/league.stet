@@ -56,8 +56,7 @@ pub spec fn Game.share(self, team: Int, awards: Awards) -> Int {
 
 // A team's points, given the awards from each game.
 pub spec fn League.total(self, team: Int, awards: [Awards]) -> Int {
-  require 0 <= team < @teams.size, awards.size == @games.size
-
+  if not 0 <= team < @teams.size or awards.size != @games.size { return 0 }
   @teams[team].points + range_list(0, @games.size).sum(at => @games[at].share(team, awards[at]))
 }
 

@@ -15,23 +15,20 @@ pub type Goal =
 pub data Question { team: Size, goal: Goal }
 
 // ## What the answers mean
+// These and `League.total` have no `require`, since the prover can't follow a table's rows if their
+// claims use a spec function that has one. `is_example` tests the team and the sizes itself.
 
 pub spec fn final_points(league: League, results: [Outcome], team: Int) -> Int {
-  require 0 <= team < league.teams.size, results.size == league.games.size
-
   league.total(team, results.map(outcome => league.scoring.awards(outcome)))
 }
 
 pub spec fn final_table(league: League, results: [Outcome]) -> [Int] {
-  require results.size == league.games.size
-
   range_list(0, league.teams.size).map(team => final_points(league, results, team))
 }
 
 // Whether a table of every team's points has the team at its goal.
 pub spec fn is_at_goal(table: [Int], spots: Int, question: Question) -> Bool {
-  require question.team < table.size
-
+  if question.team >= table.size { return false }
   teams = range_list(0, table.size)
   own = table[question.team]
   match question.goal {
