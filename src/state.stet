@@ -25,33 +25,96 @@ pub type State {
 pub State is store.Tables
 
 pub State is saved_state.Stored {
-  fn rules(_before: State, after: State, edit tx: saved_state.Tx) {
+  fn rules(before: State, after: State, edit tx: saved_state.Tx) {
     is_current = after.latest()?.board.season == after.seasons.get(only_row)
     tx.guard_rule("the answers are for the season that's saved", is_current)
+
+    keeps_scores = after.edition() > before.edition()
+      or after.seasons.all_old_rows(
+        before.seasons,
+        earlier => after.seasons.get(only_row) is some(season) and season.follows(earlier),
+      )
+    tx.guard_rule("a score is kept until the league is replaced", keeps_scores)
+
+    // **Every change.** No change can break those rules, reuse an edition, or alter the board
+    // without waking whoever is watching it.
+    if not tx.skips_proof {
+      proved require if before.is_valid() { after.is_valid() and is_current and keeps_scores }
+      proved require if before.shown() is some(earlier) {
+        after.shown() is some(now)
+          and now.edition >= earlier.edition
+          and (now.revision > earlier.revision or identical(now, earlier))
+      }
+    }
   }
 }
 
 pub const database = saved_state.Database<State>.new()
 
+pub spec fn State.saved_season(self) -> Season? { @seasons.row(only_row) }
+
+// What clients see, which claims use in place of `latest`.
+pub spec fn State.shown(self) -> Snapshot? { @snapshots.row(only_row) }
+
+// There's no board when the server starts, until `restore_board` has made it.
+pub spec fn State.is_valid(self) -> Bool {
+  (if @shown() is some(snapshot) { @saved_season() == snapshot.board.season })
+    and (if @saved_season() is some(season) { season.league.has_distinct_names() })
+    and every key: Int { key == only_row or @seasons.row(key) is none }
+}
+
+pub proof fn a_new_state_is_valid() { claim State {}.is_valid() }
+
 pub fn State.latest(self) -> Snapshot? { @snapshots.get(only_row) }
 
 pub fn State.snapshot(self) -> Snapshot { @latest() else fail Rejection.no_league }
 
+pub fn State.edition(self) -> Int { @latest()?.edition else 0 }
+
+pub fn State.revision(self) -> Int { @latest()?.revision else 0 }
+
 // Asks every question again, after a restart.
 pub fn State.restore_board(edit self) {
-  if @seasons.get(only_row) is some(season) { @publish(Board(season), edition: 1) }
+  claim identical(@seasons, old @seasons)
+  claim if @saved_season() is some(season) { @shown()?.board.season == season }
+
+  if @seasons.get(only_row) is some(season) { @publish(Board(season), @edition()) }
 }
 
 // Replaces the league, if there was one.
 pub fn State.set_league(edit self, league: League) {
   proved require league.has_distinct_names()
+  claim @saved_season() is some(season)
+    and season.league == league
+    and every final in season.finals { final is none }
+  claim @shown() is some(now) and now.edition > (old @shown()?.edition else 0)
 
   season = Season(league)
   @seasons.put(only_row, season)
-  @publish(Board(season), edition: (@latest()?.edition else 0) + 1)
+  @publish(Board(season), @edition() + 1)
 }
 
-pub fn State.record_final(edit self, name: Str, outcome: Outcome) {
+pub fn State.record_final(edit self, name: Str, outcome: Outcome) fails Rejection {
+  // **Saving a score.** A score is accepted just if the league has that game and allows that
+  // outcome, and the game has no other. It's then saved for that game, and nothing else is.
+  claim succeeds == (old @shown() is some(earlier) and accepts(earlier.board.season, name, outcome))
+  claim if succeeds and old @is_valid() {
+    old @saved_season() is some(earlier)
+      and earlier.league.find_game(name) is some(game)
+      and @saved_season() is some(season)
+      and season.league == earlier.league
+      and season.finals == earlier.finals.with_item_at(game, outcome)
+  }
+
+  claim if fails { identical(self, old self) }
+
+  // The board keeps its edition and its unspoiled answers, so calls aren't told again.
+  claim if old @shown() is some(earlier) {
+    @shown() is some(now)
+      and now.edition == earlier.edition
+      and (identical(now, earlier) or now.board.keeps_answers_of(earlier.board))
+  }
+
   Snapshot { board, edition, .. } = @snapshot()
   game = board.season.league.find_game(name) else fail Rejection.unknown_game
   next = board.after_final(game, outcome) else return
@@ -59,13 +122,25 @@ pub fn State.record_final(edit self, name: Str, outcome: Outcome) {
   @publish(next, edition)
 }
 
+pub spec fn accepts(season: Season, name: Str, outcome: Outcome) -> Bool {
+  game = season.league.find_game(name) else return false
+  season.league.scoring.allows(outcome) and (season.finals[game] else outcome) == outcome
+}
+
 pub fn State.record_finding(edit self, finding: Finding) {
+  // **Saving a finding.** It goes on the board if the board takes it, and never touches the season.
+  claim identical(@seasons, old @seasons)
+  claim old @shown() is some(earlier)
+    and @shown() is some(now)
+    and now.edition == earlier.edition
+    and now.board == (earlier.board.after_search(finding) else earlier.board)
+
   Snapshot { board, edition, .. } = @latest() else panic("a search needs a league")
   if board.after_search(finding) is some(next) { @publish(next, edition) }
 }
 
 fn State.publish(edit self, take board: Board, edition: Int) {
-  revision = (@latest()?.revision else 0) + 1
+  revision = @revision() + 1
   @snapshots.put(only_row, Snapshot { board: Frozen.of(board), edition, revision })
 }
 
