@@ -2,7 +2,8 @@
 import sim
 import tasks
 import server/scenarios {
-  checkpoint, power_loss, send_sigterm, set_disk_fault, start, wait, write_bytes,
+  checkpoint, close, count_files_containing, power_loss, send_sigterm, set_disk_fault, start, wait,
+  write_bytes,
 }
 
 with scenarios
@@ -85,6 +86,55 @@ test "only an official can change the league" {
   })
 }
 
+test "signing in covers one connection, and a denied request changes nothing" {
+  with_town(() => {
+    before = send("official", "SHOW")
+    close("official")
+    request = each(close_race, "FINAL g1 3 2")
+    expect send(each("fan", "official"), request) == "ERR denied"
+    expect send("witness", "SHOW") == before
+  })
+}
+
+// Returns what a stranger is told, on a new connection for each request.
+fn replies_to_stranger(name: Str) -> List<Text> {
+  near_misses: List<Text> = [
+    token[..token.size - 1],
+    "{token}s",
+    token.upper_ascii(),
+    "ann:{token}",
+    "ann",
+  ]
+  requests = near_misses.map(guess => "AUTH {guess}")
+    + ["AUTH", "SHOW", ask_all, "FINAL g1 3 2", town, "HELP"]
+  List.filled_by(requests.size, at => send("{name}-{at}", requests[at]))
+}
+
+test "nothing that a stranger is told depends on the officials' names or tokens" {
+  with_town(() => {
+    told = replies_to_stranger("first")
+    expect told[..5].all(reply => reply == "ERR denied")
+
+    send_sigterm()
+    start(["TOKENS=bo:quite-another-secret,cy:and-one-more-for-luck"])
+    expect replies_to_stranger("second") == told
+    expect send("ann", "AUTH {token}") == "ERR denied"
+    expect send("cy", "AUTH and-one-more-for-luck") == "OK"
+  })
+}
+
+test "a token is never logged or saved" {
+  with_town(() => {
+    since = checkpoint()
+    sign_in("other")
+    expect send("other", "FINAL g1 3 2") == "OK"
+    expect send("other", "AUTH {token} now") == "ERR bad_request"
+    expect send("typo", "AUHT {token}") == "ERR unknown_command"
+    expect not since.was_logged(token)
+    expect count_files_containing(token) == 0
+  })
+}
+
 test "a final score moves the standings, and survives a power failure" {
   with_town(() => {
     expect send("official", "FINAL g1 2 3 OT") == "OK"
@@ -154,6 +204,11 @@ test "whatever fails, a confirmed score is kept, and sending it again counts it 
     sign_in("retry")
     expect send("retry", "FINAL g1 3 2") == "OK"
     expect send("fan", "SHOW").contains("TEAM otters 22\n")
+
+    // The retry may have found the score already there, and its OK has to be just as good.
+    power_loss()
+    start([])
+    expect send("later", "SHOW").contains("TEAM otters 22\n")
   })
 }
 

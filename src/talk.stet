@@ -1,11 +1,10 @@
 // Handles one connection: it reads each request, carries it out, and sends the reply.
 import error
 import net
-import server/auth_throttle
 import server/config
 import server/listener
-import server/rules
 import ./calls { Calls }
+import ./official { Official }
 import ./points { Outcome }
 import ./rejection { Rejection }
 import ./sheet { BadLine }
@@ -23,7 +22,7 @@ pub const options: listener.Options = listener.Options {
   memory_per_connection: 2 << 20,  // for the examples of every team in the largest league
 }
 
-type Session { is_official: Bool = false, calls: Calls = Calls() }
+type Session { official: Official? = none, calls: Calls = Calls() }
 
 pub fn handle_connection(edit connection: listener.Connection, tokens: config.Tokens) {
   var session = Session {}
@@ -76,27 +75,35 @@ fn Session.respond(
   line: Str,
   tokens: config.Tokens,
 ) -> Text {
+  spec request = line.word_list()
+
+  // **Confirming.** A league or a score only gets its reply once it has been saved, and a request
+  // that's rejected has saved nothing.
+  claim if succeeds and request.first() == "LEAGUE" { Official.set_league returned _ }
+  claim if succeeds and request.first() == "FINAL" {
+    any Official.record_final(_, game, outcome) returned _ {
+      request.size >= 2 and game == request[1] and is_score(request[2..], outcome)
+    }
+  }
+
+  claim if fails Rejection(_) or fails BadLine(_) {
+    not Official.set_league returned _ and not Official.record_final returned _
+  }
+
   words = line.words().list()
   match words {
     ["AUTH", token] => {
-      match auth_throttle.verify_token_text(connection.socket, token, tokens) {
-        :valid(_) => @is_official = true
-        :invalid => fail Rejection.denied
-        :try_later => fail Rejection.try_later
-      }
-
+      @official = Official.sign_in(connection.socket, token, tokens)
       "OK"
     }
     ["LEAGUE", ..] => {
-      @check_official()
-      league = sheet.parse(line, read_until_end(edit connection))
-      database.change(rules.no_caller(), (draft, _) => draft.set_league(league))
+      official = @signed_in()
+      official.set_league(sheet.parse(line, read_until_end(edit connection)))
       "OK"
     }
     ["FINAL", game, ..] => {
-      @check_official()
-      outcome = parse_score(words[2..])
-      database.change(rules.no_caller(), (draft, _) => draft.record_final(game, outcome))
+      official = @signed_in()
+      official.record_final(game, parse_score(words[2..]))
       "OK"
     }
     ["SHOW"] => sheet.write(database.state().snapshot().board.season)
@@ -110,11 +117,19 @@ fn Session.respond(
   }
 }
 
-fn Session.check_official(self) {
-  if not @is_official { fail Rejection.denied }
+fn Session.signed_in(self) -> Official { @official else fail Rejection.denied }
+
+// Whether the words give the home team's goals, the away team's and perhaps "OT", for this outcome.
+spec fn is_score(words: [[u8]], outcome: Outcome) -> Bool {
+  (words.size == 2 or (words.size == 3 and words[2] == "OT"))
+    and words[0].parse_digits(10) is some(home)
+    and words[1].parse_digits(10) is some(away)
+    and outcome == points.outcome_of(home, away, words.size == 3)
 }
 
 fn parse_score(words: [Str]) -> Outcome {
+  claim if succeeds { is_score(words.map(word => word.bytes), result) }
+
   match words {
     [home, away] => points.outcome_of(parse_goals(home), parse_goals(away), false)
     [home, away, "OT"] => points.outcome_of(parse_goals(home), parse_goals(away), true)
