@@ -271,6 +271,44 @@ test "when the league is replaced, each call is answered afresh, or ends if its 
   })
 }
 
+fn is_closed(connection: Str) -> Bool { write_bytes(connection, "", 1s).is_closed() }
+
+test "a connection is closed after five idle minutes, however its last call ended" {
+  with_town(() => {
+    _ = send("scoreboard", "ASK wolves")
+    wait(1h, jumps: 10)
+    if each(true, false) {
+      expect send("scoreboard", "DROP wolves") == "OK"
+    } else {
+      sign_in("evening")
+      expect send("evening", town.replace("wolves", "foxes")) == "OK"
+      expect receive("scoreboard") == "GONE wolves"
+    }
+
+    wait(290s)
+    expect not is_closed("scoreboard")
+    wait(20s)
+    expect is_closed("scoreboard")
+  })
+}
+
+test "a league has 30 seconds to arrive, and one that's cut off changes nothing" {
+  with_town(() => {
+    before = send("fan", "SHOW")
+    if each(true, false) { _ = send("official", "ASK wolves") }
+
+    _ = write_bytes("official", "LEAGUE spots=1 win=2\n", 1s)
+    for team in 0..2 {
+      wait(11s)
+      expect not write_bytes("official", "TEAM t{team} 0\n", 1s).is_closed()
+    }
+
+    wait(11s)
+    expect is_closed("official")
+    expect send("fan", "SHOW") == before
+  })
+}
+
 test "a call that's opened as a score comes in doesn't miss it" {
   with_town(() => {
     (first, _) = simulate(only: [], () => {

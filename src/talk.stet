@@ -49,24 +49,23 @@ pub fn handle_connection(edit connection: listener.Connection, tokens: config.To
 // Waits for a line, and meanwhile sends the open calls their news. A client that reads slowly skips
 // ahead to the latest verdicts.
 fn Session.next_request(edit self, edit connection: listener.Connection) -> Text {
-  if @calls.is_empty() {
-    connection.idle_timeout = idle_timeout
-    connection.mark_idle()  // A shutdown doesn't wait for a connection that is between requests.
-    return connection.read_line(max_line_size).utf8_lossy()
-  }
-
-  connection.idle_timeout = forever  // A scoreboard may only listen.
-  loop {
+  while not @calls.is_empty() {
+    connection.idle_timeout = forever  // A scoreboard may only listen.
     snapshot = database.state().latest() else panic("a call is only opened once there's a league")
     for team in @calls.teams() {
       if @calls.news(snapshot, team) is some(news) { connection.send("{news}\n") }
     }
 
+    if @calls.is_empty() { break }  // The last of its teams has gone.
     change = state.watch_after(snapshot.revision)
     connection.mark_idle()
     line = connection.read_line_or(max_line_size, change.key, () => change.is_due()) else continue
     return line.utf8_lossy()
   }
+
+  connection.idle_timeout = idle_timeout
+  connection.mark_idle()  // A shutdown doesn't wait for a connection that is between requests.
+  connection.read_line(max_line_size).utf8_lossy()
 }
 
 fn Session.respond(
