@@ -8,7 +8,7 @@ import ./official { Official }
 import ./points { Outcome }
 import ./rejection { Rejection }
 import ./sheet { BadLine }
-import ./state { database }
+import ./state { Snapshot, database }
 
 const max_line_size = 256
 const idle_timeout = 5m  // for a connection with no open calls
@@ -25,6 +25,8 @@ pub const options: listener.Options = listener.Options {
 type Session { official: Official? = none, calls: Calls = Calls() }
 
 pub fn handle_connection(edit connection: listener.Connection, tokens: config.Tokens) {
+  claim after Session.respond returned reply { listener.Connection.send(bytes: "{reply}\n") called }
+
   var session = Session {}
   loop {
     line = session.next_request(edit connection)
@@ -49,13 +51,15 @@ pub fn handle_connection(edit connection: listener.Connection, tokens: config.To
 // Waits for a line, and meanwhile sends the open calls their news. A client that reads slowly skips
 // ahead to the latest verdicts.
 fn Session.next_request(edit self, edit connection: listener.Connection) -> Text {
+  // It only waits for a change to the board that the calls have just been brought up to date with.
+  claim before state.watch_after(revision) {
+    last send_news(_, _, snapshot) returned _ and revision == snapshot.revision
+  }
+
   while not @calls.is_empty() {
     connection.idle_timeout = forever  // A scoreboard may only listen.
     snapshot = database.state().latest() else panic("a call is only opened once there's a league")
-    for team in @calls.teams() {
-      if @calls.news(snapshot, team) is some(news) { connection.send("{news}\n") }
-    }
-
+    send_news(edit @calls, edit connection, snapshot)
     if @calls.is_empty() { break }  // The last of its teams has gone.
     change = state.watch_after(snapshot.revision)
     connection.mark_idle()
@@ -66,6 +70,26 @@ fn Session.next_request(edit self, edit connection: listener.Connection) -> Text
   connection.idle_timeout = idle_timeout
   connection.mark_idle()  // A shutdown doesn't wait for a connection that is between requests.
   connection.read_line(max_line_size).utf8_lossy()
+}
+
+fn send_news(edit calls: Calls, edit connection: listener.Connection, snapshot: Snapshot) {
+  // **Pushes.** Every call that's still open is brought up to date, and each line of news is sent.
+  claim if succeeds {
+    every name: Text {
+      if calls.by_team.has(name) { calls.is_up_to_date(snapshot, name) }
+    }
+  }
+
+  claim after Calls.news returned some(news) { listener.Connection.send(bytes: "{news}\n") called }
+
+  names = calls.teams()
+  for at, team in names {
+    invariant every name: Text {
+      if calls.by_team.has(name) { names[at..].has(name) or calls.is_up_to_date(snapshot, name) }
+    }
+
+    if calls.news(snapshot, team) is some(news) { connection.send("{news}\n") }
+  }
 }
 
 fn Session.respond(
@@ -87,6 +111,10 @@ fn Session.respond(
 
   claim if fails Rejection(_) or fails BadLine(_) {
     not Official.set_league returned _ and not Official.record_final returned _
+  }
+
+  claim if succeeds and request.first() == "ASK" {
+    any Calls.open(_, _, team) returned told { request.get(1) == team and result == told }
   }
 
   words = line.words().list()
