@@ -1,10 +1,16 @@
 // These tests run the real main on a simulated network, disk and clock.
+import random
 import sim
 import tasks
 import server/scenarios {
   checkpoint, close, count_files_containing, power_loss, send_sigterm, set_disk_fault, start, wait,
   write_bytes,
 }
+import ./fixtures
+import ./points { Outcome }
+import ./scoreboard { Scoreboard }
+import ./season { Season }
+import ./sheet
 
 with scenarios
 
@@ -419,5 +425,64 @@ test "playing out the results that a team was given really puts it through" {
 
     expect not send("official", "SHOW").contains("GAME")
     expect send("official", "ASK {team}") == "CALL {team} clinched by=bounds through="
+  })
+}
+
+// ## The whole server against the plain model
+
+type Event = score | repeated_score | contradicted_score | power_cut
+type Events = List<Event> where it.size <= 6
+
+table goals(outcome: Outcome) -> Str {
+  :home    => "10 9"
+  :away    => "0 3"
+  :home_ot => "2 1 OT"
+  :away_ot => "4 5 OT"
+  :tie     => "2 2"
+}
+
+fn open_every_call(season: Season) -> Scoreboard {
+  asks = season.league.teams.map(team => "ASK {team.name}").join("\n")
+  var board = Scoreboard()
+  board.hear(season, "{send("scoreboard", asks)}\n{receive("scoreboard")}".trim())
+  board
+}
+
+test "a scoreboard always shows the right verdicts, and only hears of those that a score spoils" (
+  seed: Int,
+  events: Events,
+) {
+  set_time_limit(120s)
+  with_server(() => {
+    var season = fixtures.close_race(seed), rng = random.new(seed)
+    expect send("official", sheet.write(season)) == "OK"
+    var board = open_every_call(season)
+    for event in events {
+      if not season.finals.has(none) { break }
+      (game, outcome) = fixtures.next_score(season, edit rng)
+      request = "FINAL g{game} {goals(outcome)}"
+      expect send("official", request) == "OK"
+      _ = season.record(game, outcome)
+
+      match event {
+        :score => {}
+        :repeated_score => expect send("official", request) == "OK"
+        :contradicted_score => {
+          other = goals(if outcome is :home { :home_ot } else { :home })
+          expect send("official", "FINAL g{game} {other}") == "ERR already_final"
+        }
+        :power_cut => {
+          power_loss()
+          start([])
+          close("official")
+          close("scoreboard")
+          sign_in("official")
+          board = open_every_call(season)
+        }
+      }
+
+      board.hear(season, receive("scoreboard"))
+      expect send("official", "SHOW") == sheet.write(season)
+    }
   })
 }
