@@ -19,14 +19,24 @@ fn serve_team(team: Size, limit: Duration) {
   while wait_for_board(snapshot => next_question(snapshot, team) is not none) is some(start) {
     question = next_question(start, team) else panic("that's what was waited for")
 
-    // A new score doesn't stop a search, unless the verdict no longer needs its answer.
     found = tasks.cancel_when(
       () => search_within(limit, start.board.season, question),
-      () => _ =
-        wait_for_board(now => now.edition != start.edition or next_question(now, team) != question),
+      () => _ = wait_for_board(now => should_stop(question, start, now)),
     )
     if found is some(finding) { report(finding) }
   }
+}
+
+// Whether to give up on a search that began at `start`.
+fn should_stop(question: Question, start: Snapshot, now: Snapshot) -> Bool {
+  // A score doesn't stop the search that a verdict is waiting for, and no search outlives its use.
+  claim if now.edition == start.edition and question.team < now.board.season.league.teams.size {
+    result == (verdict.next_question(now.board, question.team) != question)
+  } else {
+    result
+  }
+
+  now.edition != start.edition or next_question(now, question.team) != question
 }
 
 fn next_question(snapshot: Snapshot, team: Size) -> Question? {
