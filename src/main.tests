@@ -202,6 +202,27 @@ test "when two officials report different winners at once, only one counts" {
   })
 }
 
+test "scores for different games that come in at once are all saved, and all pushed" {
+  with_town(() => {
+    _ = send("scoreboard", "ASK hawks")
+    scores = [("g1", "2 3"), ("g2", "3 2"), ("g3", "1 4")]
+    for (game, _) in scores { sign_in(game) }
+
+    replies = simulate(only: [], () => {
+      tasks.map(scores, ((game, score)) => send(game, "FINAL {game} {score}"))
+    })
+
+    expect replies == ["OK", "OK", "OK"]
+    expect receive("scoreboard").lines().last() is some(line)
+      and line.starts_with("CALL hawks clinched by=bounds")
+
+    power_loss()
+    start([])
+    expect send("fan", "SHOW")
+      .ends_with("bears 32\nTEAM otters 20\nTEAM hawks 21\nTEAM wolves 12\nEND")
+  })
+}
+
 test "whatever fails, a confirmed score is kept, and sending it again counts it once" {
   with_town(() => {
     reply = simulate(() => send("official", "FINAL g1 3 2"))
@@ -364,6 +385,16 @@ test "a search settles what the bounds can't, and its answer outlasts a score an
     power_loss()
     start([])
     expect final_word("another", "hawks") == "CALL hawks eliminated by=search"
+  })
+}
+
+test "even the 64th team's question is searched, before anyone asks" {
+  with_server(() => {
+    others = List.filled_by(61, i => "TEAM t{i} 0").join("\n")
+    race = "TEAM bears 10\nTEAM otters 10\nTEAM hawks 11\nGAME g1 bears otters"
+    expect send("official", "LEAGUE spots=1 win=2\n{others}\n{race}\nEND") == "OK"
+    wait(1s)
+    expect send("fan", "ASK hawks") == "CALL hawks eliminated by=search"
   })
 }
 
