@@ -94,10 +94,7 @@ pub fn Calls.news(edit self, snapshot: Snapshot, name: Str) -> Text? {
 
   told = @by_team.get(name) else panic("the call is open")
   current = verdict.of(snapshot.board, team)
-  if told.edition == snapshot.edition and told.verdict.agrees_with(current, season) {
-    proof call_line.agreeing_verdicts_read_alike(season, told.verdict, current)
-    return none
-  }
+  if told.edition == snapshot.edition and told.verdict.agrees_with(current, season) { return none }
 
   @tell(snapshot, name, team, current)
 }

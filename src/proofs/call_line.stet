@@ -5,12 +5,9 @@ proof fn split_undoes_join(pieces: [[u8]], separator: u8) {
   require pieces.size >= 1, every piece in pieces { not piece.has(separator) }
   claim pieces.join([separator]).parts(separator) == pieces
 
-  last = pieces[pieces.size - 1]
-  parts_one(last, separator)
   if pieces.size > 1 {
     earlier = pieces[..pieces.size - 1]
     split_undoes_join(earlier, separator)
-    parts_join(earlier.join([separator]), separator, last)
   }
 }
 
@@ -43,10 +40,8 @@ proof fn listing_reads_back(season: Season, results: [Outcome]) {
     item_reads_back(season, results, left[at])
   }
 
-  if left.size > 0 {
-    split_undoes_join(items, ',')
-    prove not listing(season, results).is_empty()
-  }
+  // No item has a comma, so splitting at the commas gives the items back.
+  if left.size > 0 { split_undoes_join(items, ',') }
 }
 
 proof fn pairs_for_game(season: Season, results: [Outcome], game: Size, count: Int) {
@@ -66,14 +61,10 @@ proof fn pairs_for_game(season: Season, results: [Outcome], game: Size, count: I
   if count > 0 { pairs_for_game(season, results, game, count - 1) }
 }
 
+// The prover uses this by itself, to show that verdicts which agree have the same words.
 proof fn agreeing_results_read_alike(season: Season, results: [Outcome], others: [Outcome]) {
   about listing(season, results), listing(season, others)
   claim if season.agrees_on_games_left(results, others) {
     listing(season, results) == listing(season, others)
   }
-}
-
-pub proof fn agreeing_verdicts_read_alike(season: Season, verdict: Verdict, other: Verdict) {
-  require verdict.agrees_with(other, season)
-  claim verdict_words(season, verdict) == verdict_words(season, other) by { cases verdict }
 }

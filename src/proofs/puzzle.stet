@@ -175,7 +175,6 @@ proof fn an_example_is_a_solution(
   }
 
   few_are_on_wrong_side(ending, season.league.spots, question)
-  prove every choice in taken { puzzle.choices.has(choice) }
   prove puzzle.is_solved_by(taken)
 }
 

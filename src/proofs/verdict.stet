@@ -4,29 +4,23 @@ part of verdict
 pub proof fn an_unspoiled_verdict_stays(before: Board, after: Board, team: Size, told: Verdict) {
   require team < before.season.league.teams.size, after.keeps_answers_of(before)
   require told.agrees_with(of(before, team), before.season), is_unspoiled(after.season, team, told)
-  claim told.agrees_with(of(after, team), after.season) by { cases told }
+  claim told.agrees_with(of(after, team), after.season)
 
   through = Question { team, goal: :through }
   level = Question { team, goal: :level }
   miss = Question { team, goal: :miss }
-  a_no_stays(before, after, through)
-  a_no_stays(before, after, level)
   a_no_stays(before, after, miss)
   match told {
     :clinched(_, results) => {
-      prove before.answer(through) is :yes(_)
       if before.answer(through) is :yes(good) {
         prove can_end_with(before.season, after.season.with_finals(good))
-        prove is_example(before.season, through, after.season.with_finals(good))
         prove still_works(after.season, through, good)
         an_example_stays(before, after, through, results)
-        prove after.answer(level) is not :no(_)
       }
     }
     :alive(good, bad) => {
       an_example_stays(before, after, through, good)
       an_example_stays(before, after, miss, bad)
-      prove after.answer(level) is not :no(_)
     }
     :tiebreak(_, results) => an_example_stays(before, after, level, results)
     :eliminated(_) | :searching(_) | :undecided(_) => {}
@@ -50,11 +44,5 @@ proof fn an_example_stays(before: Board, after: Board, question: Question, told:
   if before.answer(question) is :yes(results)
       and before.season.agrees_on_games_left(told, results) {
     prove after.season.with_finals(told) == after.season.with_finals(results)
-    prove is_kept_unless_spoiled(
-      after.season,
-      question,
-      before.answer(question),
-      after.answer(question),
-    )
   }
 }
