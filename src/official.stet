@@ -38,7 +38,10 @@ pub fn Official.set_league(self, league: League) {
 
 // Returns once the score is on disk.
 pub fn Official.record_final(self, game: Str, outcome: Outcome) {
-  claim if succeeds { saved_state.Database.change returned _ }
+  claim if succeeds {
+    saved_state.Database.change returned _ and State.record_final returned _
+  }
+
   claim before State.record_final(_, name, saved) { name == game and saved == outcome }
 
   database.change(rules.no_caller(), (draft, _) => draft.record_final(game, outcome))

@@ -73,10 +73,16 @@ fn Session.next_request(edit self, edit connection: listener.Connection) -> Text
 }
 
 fn send_news(edit calls: Calls, edit connection: listener.Connection, snapshot: Snapshot) {
-  // **Pushes.** Every call that's still open is brought up to date, and each line of news is sent.
+  // **Pushes.** Every call whose team is in the league stays open and is brought up to date, and
+  // each line of news is sent.
+  spec league = snapshot.board.season.league
   claim if succeeds {
     every name: Text {
-      if calls.by_team.has(name) { calls.is_up_to_date(snapshot, name) }
+      if (old calls).by_team.has(name) and league.find_team(name) is not none {
+        calls.is_up_to_date(snapshot, name)
+      } else {
+        not calls.by_team.has(name)
+      }
     }
   }
 
@@ -85,7 +91,13 @@ fn send_news(edit calls: Calls, edit connection: listener.Connection, snapshot: 
   names = calls.teams()
   for at, team in names {
     invariant every name: Text {
-      if calls.by_team.has(name) { names[at..].has(name) or calls.is_up_to_date(snapshot, name) }
+      if names[at..].has(name) {
+        calls.by_team.has(name)
+      } else if names.has(name) and league.find_team(name) is not none {
+        calls.is_up_to_date(snapshot, name)
+      } else {
+        not calls.by_team.has(name)
+      }
     }
 
     if calls.news(snapshot, team) is some(news) { connection.send("{news}\n") }
