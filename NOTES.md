@@ -24,9 +24,9 @@
 - A score is kept as its outcome, not its goals. Sending 4 1 after 3 2 is the same score again.
 - A level score is a tie, with or without `OT`.
 - Every official may change everything, and anyone who can connect may read everything.
-- A search that's running when a score arrives runs on, unless the verdict no longer needs it. Its
-  answer is then checked against the new score.
+- A search that's running when a score arrives runs on, unless the verdict is now waiting for another
+  question or for none. Its answer is then checked against the new score.
 - Questions are worked on whether or not a call is open for them.
 - Answers aren't saved. After a restart they're worked out again, and the examples may differ.
-- A connection with no open calls is closed after five idle minutes. A request, including a whole
-  league, has 30 seconds to arrive.
+- A connection with no open calls is closed after five idle minutes, counted from its last request or
+  its last `GONE`. A request, including a whole league, has 30 seconds to arrive.
