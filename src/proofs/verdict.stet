@@ -9,7 +9,6 @@ pub proof fn an_unspoiled_verdict_stays(before: Board, after: Board, team: Size,
   through = Question { team, goal: :through }
   level = Question { team, goal: :level }
   miss = Question { team, goal: :miss }
-  a_no_stays(before, after, miss)
   match told {
     :clinched(_, results) => {
       if before.answer(through) is :yes(good) {
@@ -25,11 +24,6 @@ pub proof fn an_unspoiled_verdict_stays(before: Board, after: Board, team: Size,
     :tiebreak(_, results) => an_example_stays(before, after, level, results)
     :eliminated(_) | :searching(_) | :undecided(_) => {}
   }
-}
-
-proof fn a_no_stays(before: Board, after: Board, question: Question) {
-  require question.team < before.season.league.teams.size, after.keeps_answers_of(before)
-  claim if before.answer(question) is :no(_) { after.answer(question) == before.answer(question) }
 }
 
 proof fn an_example_stays(before: Board, after: Board, question: Question, told: Results) {
