@@ -180,6 +180,14 @@ test "a rejected score is told why, and changes nothing" {
   })
 }
 
+test "what SHOW gives can be sent back, even by a league that starts at the limit on points" {
+  with_town(() => {
+    _ = send("official", town.replace("bears 30", "bears 1000000"))
+    expect send("official", "FINAL g2 1 0") == "OK"
+    expect send("official", send("official", "SHOW")) == "OK"
+  })
+}
+
 test "when two officials report different winners at once, only one counts" {
   with_town(() => {
     sign_in("other")
