@@ -1,4 +1,5 @@
 import ./fixtures
+import ./points { Outcome }
 
 const heading = "LEAGUE spots=1 win=2"
 
@@ -98,4 +99,49 @@ test "a season that's shown and sent back has the same points, system and games 
   }
 
   expect again.games == left
+}
+
+// Reads what `write` wrote. Returns none if the sheet is refused.
+fn read_back(season: Season) -> League? {
+  lines = write(season).lines().map(line => "{line}")
+  parse(lines[0], lines[1..lines.size - 1]) catch _ { none }
+}
+
+// The season after each of these scores, with the one before any of them first.
+fn play(league: League, outcomes: [Outcome]) -> List<Season> {
+  var season = Season(league), seasons: List<Season> = [season]
+  for game, outcome in outcomes {
+    if league.scoring.allows(outcome) { _ = season.record(game, outcome) }
+    seasons.push(season)
+  }
+
+  seasons
+}
+
+type Outcomes = List<Outcome> where it.size <= 6
+
+test "a league is accepted just if, whatever the scores, its sheet can always be sent back" (
+  scoring: Scoring,
+  home: Points,
+  away: Points,
+  outcomes: Outcomes,
+) {
+  league = League {
+    scoring,
+    spots: 1,
+    teams: [Team { name: "bears", points: home }, Team { name: "otters", points: away }],
+    games: List.filled_by(outcomes.size, at => Game { name: "g{at}", home: 0, away: 1 }),
+  }
+
+  seasons = play(league, outcomes)
+    + play(league, List.filled(outcomes.size, Outcome.home))
+    + play(league, List.filled(outcomes.size, Outcome.away))
+  if read_back(Season(league)) is none {
+    expect seasons.any(season => season.standings().any(total => total.abs() > 100_000_000))
+    return
+  }
+
+  for season in seasons {
+    expect read_back(season) is some(again) and Season(again).standings() == season.standings()
+  }
 }
