@@ -5,7 +5,7 @@ pub type Rejection =
   | denied       // The token is wrong, or the command needs one and none was given.
   | try_later    // There have been too many wrong tokens.
   | bad_name
-  | bad_points   // They're malformed, out of range, or have more than two decimal places.
+  | bad_points   // They're malformed, have over two decimal places, or could go out of range.
   | bad_scoring  // Some result is worth more than a better one.
   | bad_spots    // There are no playoff spots, or more spots than teams.
   | duplicate    // A setting, a team or a game is given twice.

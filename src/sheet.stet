@@ -19,6 +19,7 @@ pub fn parse(heading: Str, lines: [Text]) -> League fails BadLine {
   (scoring, spots) = parse_heading(heading) catch reason { fail BadLine { number: 1, reason } }
 
   var teams = List<Team>(), games = List<Game>(), game_names = Set<Text>()
+  var team_lines = List<Int>()
   for at, line in lines {
     invariant teams.all_distinct(team => team.name) and games.all_distinct(game => game.name)
     invariant every game in games { game_names.has(game.name) }
@@ -26,7 +27,10 @@ pub fn parse(heading: Str, lines: [Text]) -> League fails BadLine {
 
     {
       match line.words().list() {
-        ["TEAM", name, total] => teams.push(parse_team(teams, name, total))
+        ["TEAM", name, total] => {
+          teams.push(parse_team(teams, name, total))
+          team_lines.push(at + 2)
+        }
         ["GAME", name, home, away] => {
           if games.size == max_games { fail Rejection.too_many_games }
           if not game_names.add(name) { fail Rejection.duplicate }
@@ -40,7 +44,20 @@ pub fn parse(heading: Str, lines: [Text]) -> League fails BadLine {
   }
 
   if not 1 <= spots <= teams.size { fail BadLine { number: 1, reason: :bad_spots } }
-  League { scoring, spots, teams, games }
+  league = League { scoring, spots, teams, games }
+  if find_out_of_range(Season(league)) is some(team) {
+    fail BadLine { number: team_lines[team], reason: :bad_points }
+  }
+
+  league
+}
+
+// Finds a team that could finish with points that no sheet may give. Its standings could then be
+// shown, but not sent back.
+fn find_out_of_range(season: Season) -> Size? {
+  scoring = season.league.scoring
+  season.standings(unplayed: scoring.win).find_where(total => Points.of(total) is none)
+    else season.standings(unplayed: scoring.loss).find_where(total => Points.of(total) is none)
 }
 
 // Returns the points system, and the number of playoff spots.

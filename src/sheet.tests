@@ -77,6 +77,17 @@ test "a league has room for 64 teams and 4,000 games" {
   }
 }
 
+test "a team has to stay within the limit on points, even if it wins or loses every game" {
+  system = "LEAGUE spots=1 win=2 loss=-1"
+  (at_limit, past_it) = each(("999998", "999998.01"), ("-999999", "-999999.01"))
+  others: List<Text> = ["TEAM idle 1000000", "TEAM a 0", "TEAM b 0", "GAME g1 a b"]
+  expect parse(system, others + ["TEAM c {at_limit}", "GAME g2 a c"]) succeeds
+  expect parse(system, others + ["TEAM c {past_it}", "GAME g2 a c"]) fails BadLine {
+    number: 6,
+    reason: :bad_points,
+  }
+}
+
 test "a sheet is written as it's read" {
   first = "LEAGUE spots=1 win=3 loss=-1 ot_win=2 ot_loss=0.5 tie=1"
   lines: List<Text> = ["TEAM otters 20.5", "TEAM bears 0", "GAME g1 bears otters"]
