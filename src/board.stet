@@ -144,7 +144,7 @@ pub spec fn Board.keeps_answers_of(self, earlier: Board) -> Bool {
 }
 
 // A score can't spoil a no, since it only takes endings away. It spoils an example if that stops
-// working once the real outcome is put in. An undecided question is tried again.
+// working once the real outcome is put in. A spoiled or undecided question is tried again.
 pub spec fn is_kept_unless_spoiled(
   season: Season,
   question: Question,
@@ -156,6 +156,8 @@ pub spec fn is_kept_unless_spoiled(
     :yes(results) => results.size == season.finals.size
       and if is_example(season, question, season.with_finals(results)) {
         after is :yes(kept) and kept == season.with_finals(results)
+      } else {
+        after is not :undecided
       }
     :searching | :undecided => after is not :undecided
   }
