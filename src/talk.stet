@@ -27,6 +27,11 @@ type Session { official: Official? = none, calls: Calls = Calls() }
 pub fn handle_connection(edit connection: listener.Connection, tokens: config.Tokens) {
   claim after Session.respond returned reply { listener.Connection.send(bytes: "{reply}\n") called }
 
+  // A request that failed is never told OK.
+  claim before listener.Connection.send(_, bytes) {
+    bytes != "OK\n" or last Session.respond returned _
+  }
+
   var session = Session {}
   loop {
     line = session.next_request(edit connection)
@@ -167,7 +172,12 @@ spec fn is_score(words: [[u8]], outcome: Outcome) -> Bool {
 }
 
 fn parse_score(words: [Str]) -> Outcome {
-  claim if succeeds { is_score(words.map(word => word.bytes), result) }
+  spec written = words.map(word => word.bytes)
+  claim if succeeds {
+    is_score(written, result)
+  } else {
+    every outcome: Outcome { not is_score(written, outcome) }
+  }
 
   match words {
     [home, away] => points.outcome_of(parse_goals(home), parse_goals(away), false)
