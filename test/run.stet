@@ -1,5 +1,5 @@
 // Tries the built server on what a simulation can't show: the largest league with many scoreboards,
-// and searches that really use up their time.
+// searches that really use up their time, and scores that come in while a search is running.
 import exec
 import net
 import settings
@@ -30,7 +30,7 @@ fn settled_verdict(edit client: listener.Connection, team: Str) -> Text {
   line
 }
 
-fn with_client(port: net.Port, work: fn(edit listener.Connection) fails listener.EndReason) {
+fn with_client<E>(port: net.Port, work: fn(edit listener.Connection) fails E) {
   socket = net.connect("127.0.0.1", port)
   var client = listener.wrap_outgoing(socket.id(), 60s)
   work(edit client)
@@ -101,14 +101,17 @@ fn try_largest_league(port: net.Port) {
 
 // ## Running out of time
 
-// The hawks' 63 rivals meet in 21 round robins of three, which is too much for the search.
-fn hard_league() -> Text {
-  var sheet = "LEAGUE spots=42 win=2\nTEAM hawks 11\n"
-  for i in 0..63 { sheet.add("TEAM t{i} 10\n") }
-  for i in 0..63 { sheet.add("GAME g{i} t{i} t{i / 3 * 3 + (i + 1) % 3}\n") }
+// Most of a sheet. The hawks' rivals meet in round robins of three, and two from each will pass
+// them. Each round robin makes that about three times as long to search.
+fn round_robins(count: Int) -> Text {
+  var sheet = "LEAGUE spots={2 * count} win=2\nTEAM hawks 11\n"
+  for i in 0..3 * count { sheet.add("TEAM t{i} 10\n") }
+  for i in 0..3 * count { sheet.add("GAME g{i} t{i} t{i / 3 * 3 + (i + 1) % 3}\n") }
 
-  sheet + "END"
+  sheet
 }
+
+fn hard_league() -> Text { round_robins(21) + "END" }
 
 fn try_hard_league(port: net.Port) {
   publish(port, hard_league())
@@ -120,6 +123,37 @@ fn try_hard_league(port: net.Port) {
 
   // The server is then stopped with this search under way.
   publish(port, hard_league())
+}
+
+// ## Scores during a search
+
+const idle_games = 2_000
+
+// The hawks' search takes much longer than a score does, and no game between x and y can affect it.
+fn busy_league() -> Text {
+  var sheet = round_robins(6) + "TEAM x -5000\nTEAM y -5000\n"
+  for game in 0..idle_games { sheet.add("GAME idle{game} x y\n") }
+
+  sheet + "END"
+}
+
+// If each score restarted the search, it couldn't end until they had nearly run out.
+fn try_busy_league(port: net.Port) {
+  publish(port, busy_league())
+  with_client(port, official => {
+    check(request(edit official, "AUTH {token}") == "OK", "the token is accepted")
+    with_client(port, fan => {
+      var game = 0, told: Text = "CALL hawks searching"
+      while told == "CALL hawks searching" {
+        check(game < idle_games / 2, "a search ends while scores keep coming")
+        check(request(edit official, "FINAL idle{game} 1 0") == "OK", "the score is accepted")
+        told = request(edit fan, "ASK hawks")
+        game += 1
+      }
+
+      check(told == "CALL hawks eliminated by=search", "its answer stands after those scores")
+    })
+  })
 }
 
 fn main() {
@@ -136,6 +170,7 @@ fn main() {
   if Exec.stream(server, :output)?.next() is none { panic("the server didn't start") }
 
   try_largest_league(port)
+  try_busy_league(port)
   try_hard_league(port)
   check(exec.stop(server, :term, 10s) is :exited(0), "the server stops cleanly")
 }
