@@ -7,7 +7,18 @@
 - **Who makes the playoffs?** The teams with the most points, in one table. There are no divisions
   or wild cards, and a server holds one league.
 - **Does a new score restart a question that was undecided?** It does. Such a question has no
-  evidence to keep, and one game fewer may bring it within reach.
+  evidence to keep, and one game fewer may bring it within reach. But SPEC.md says that a score
+  restarts only the questions whose evidence it spoils. The alternative is to leave it undecided
+  until the bounds settle it.
+- **May a score cancel a search that it didn't spoil?** Today a team has one search at a time, so it
+  does if it reopens a question that the team's verdict needs first. The canceled search starts over
+  later. The alternative is to run a team's searches side by side, which takes more processor time.
+- **What if a score comes in while another is being corrected?** `LEAGUE` replaces everything, so a
+  score that was confirmed after the official's `SHOW` is dropped, and nobody is warned. The
+  alternatives are a request that corrects one game, or to refuse a sheet that's out of date.
+- **Should officials get in when the server is full?** An open call keeps its connection for as long
+  as it likes, and on a private network one client can take them all. Officials then get `ERR full`.
+  The alternatives are to hang up on a quiet scoreboard, or to limit each address.
 
 ## Rules that must always hold
 1. When we're told that we can qualify, we're given a result for every remaining game, and those
@@ -18,7 +29,8 @@
 4. Points are counted exactly, by the league's own system, and no game is counted twice.
 5. A new final score restarts only the questions whose evidence it spoils, and the scoreboard is
    never left showing an answer that the score has made false.
-6. Only the league's officials can change the standings, and a score that was confirmed isn't lost.
+6. Only the league's officials can change the standings, and a score that was confirmed isn't lost
+   until an official replaces the league.
 
 ## Other rules
 - A score is kept as its outcome, not its goals. Sending 4 1 after 3 2 is the same score again.
