@@ -467,6 +467,30 @@ test "playing out the results that a team was given really puts it through" {
   })
 }
 
+// ## Correcting a score
+
+test "a sheet from before another official's score is refused, and the newer one is accepted once" {
+  with_town(() => {
+    expect send("official", "FINAL g2 3 2 OT") == "OK"
+    older = send("official", "SHOW")
+    sign_in("other")
+    expect send("other", "FINAL g3 1 4") == "OK"
+    expect send("scoreboard", "ASK hawks").starts_with("CALL hawks tiebreak ")
+
+    expect send("official", older.replace("otters 21", "otters 20")) == "ERR stale"
+    expect receive("scoreboard") == ""
+    newer = send("official", "SHOW")
+    expect newer.cut('\n').0 != older.cut('\n').0
+    expect newer.cut('\n').1
+      == "TEAM bears 32\nTEAM otters 21\nTEAM hawks 19\nTEAM wolves 12\nGAME g1 otters hawks\nEND"
+
+    corrected = newer.replace("otters 21", "otters 20")
+    expect send("official", corrected) == "OK"
+    expect receive("scoreboard") == "CALL hawks alive through=g1:away miss=g1:home"
+    expect send("official", corrected) == "ERR stale"
+  })
+}
+
 // ## The whole server against the plain model
 
 type Event = score | repeated_score | contradicted_score | power_cut
