@@ -491,6 +491,70 @@ test "a sheet from before another official's score is refused, and the newer one
   })
 }
 
+type Step = score(Outcome) | send_back(age: u8) | new_season | power_cut | new_server
+type Steps = List<Step> where it.size <= 8
+
+fn first_game(shown: Str) -> Text? {
+  line = try shown.lines().first_where(line => line.starts_with("GAME "))
+  line.words().get(1)
+}
+
+// Starts the server again, on this folder's data.
+fn restart_on(folder: Str) {
+  power_loss()
+  start(["--listen", "127.0.0.1:8090", "--data", folder])
+  close("official")
+  sign_in("official")
+}
+
+test "a sheet that SHOW gave is accepted just if the standings haven't changed since" (
+  steps: Steps,
+) {
+  set_time_limit(120s)
+  with_town(() => {
+    // What SHOW gave after each change, newest first.
+    var sheets: List<Text> = [send("official", "SHOW")], folder: Text = "data"
+    for at, step in steps {
+      has_changed = match step {
+        :score(outcome) => {
+          game = first_game(sheets[0]) else continue
+          request = "FINAL {game} {goals(outcome)}"
+          expect send("official", request) == if outcome is :tie { "ERR no_ties" } else { "OK" }
+          outcome is not :tie
+        }
+        :send_back(age) => {
+          is_newest = age % sheets.size == 0
+          reply = send("official", sheets[age % sheets.size])
+          expect reply == if is_newest { "OK" } else { "ERR stale" }
+          is_newest
+        }
+        :new_season => {
+          expect send("official", town) == "OK"
+          true
+        }
+        :power_cut => {
+          restart_on(folder)
+          false
+        }
+        :new_server => {
+          folder = "data{at}"
+          restart_on(folder)
+          expect send("official", sheets[sheets.size - 1]) == "OK"
+          true
+        }
+      }
+
+      shown = send("official", "SHOW")
+      if has_changed {
+        expect sheets.all(earlier => earlier.cut('\n').0 != shown.cut('\n').0)
+        sheets.insert(0, shown)
+      } else {
+        expect shown == sheets[0]
+      }
+    }
+  })
+}
+
 // ## The whole server against the plain model
 
 type Event = score | repeated_score | contradicted_score | power_cut
