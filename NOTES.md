@@ -13,9 +13,6 @@
 - **May a score cancel a search that it didn't spoil?** Today a team has one search at a time, so it
   does if it reopens a question that the team's verdict needs first. The canceled search starts over
   later. The alternative is to run a team's searches side by side, which takes more processor time.
-- **What if a score comes in while another is being corrected?** `LEAGUE` replaces everything, so a
-  score that was confirmed after the official's `SHOW` is dropped, and nobody is warned. The
-  alternatives are a request that corrects one game, or to refuse a sheet that's out of date.
 - **Should officials get in when the server is full?** An open call keeps its connection for as long
   as it likes, and on a private network one client can take them all. Officials then get `ERR full`.
   The alternatives are to hang up on a quiet scoreboard, or to limit each address.
@@ -29,12 +26,19 @@
 4. Points are counted exactly, by the league's own system, and no game is counted twice.
 5. A new final score restarts only the questions whose evidence it spoils, and the scoreboard is
    never left showing an answer that the score has made false.
-6. Only the league's officials can change the standings, and a score that was confirmed isn't lost
-   until an official replaces the league.
+6. Only the league's officials can change the standings, and a confirmed score is never lost unseen.
+   A sheet with a version only replaces the very standings that `SHOW` gave with that version, and
+   only a sheet without one replaces anything else.
 
 ## Other rules
 - A score is kept as its outcome, not its goals. Sending 4 1 after 3 2 is the same score again.
 - A level score is a tie, with or without `OT`.
+- The version goes up when a game gets its score and when a league is accepted, and at no other
+  time. It never returns to an earlier value, even after a crash.
+- Versions aren't consecutive. They keep up with the clock's milliseconds, so that a new server or a
+  restored backup doesn't repeat those on old sheets. A league that was saved without one is at 0.
+- A mistake in a sheet is reported before `stale`. A version is any number of digits, and leading
+  zeros don't matter. Anything else is `bad_request`.
 - Every official may change everything, and anyone who can connect may read everything.
 - A search that's running when a score arrives runs on, unless the verdict is now waiting for another
   question or for none. Its answer is then checked against the new score.

@@ -6,11 +6,11 @@ import ./sheet
 
 // `lines` has a team or a game on each line, as a sheet does.
 pub fn season_of(settings: Str, lines: Str) -> Season {
-  league = sheet.parse("LEAGUE {settings}", lines.lines().map(line => "{line}")) catch bad {
+  parsed = sheet.parse("LEAGUE {settings}", lines.lines().map(line => "{line}")) catch bad {
     panic("line {bad.number} of the sheet is bad: {bad.reason.name}")
   }
 
-  Season(league)
+  Season(parsed.league)
 }
 
 // The bears are safe, the wolves are out, and the other two are after the second spot.

@@ -59,6 +59,11 @@ fn with_town(scenario: fn()) {
   })
 }
 
+// Reads the number that ends a sheet's first line.
+fn version_of(shown: Str) -> Int {
+  shown.cut('\n').0.cut_text(" version=").1?.parse_digits(10) else panic("the sheet has no version")
+}
+
 test "a sheet gets one reply, and a bad one leaves the connection open" {
   with_server(() => {
     expect send("official", town.replace("g2 bears", "g2 beers")) == "ERR unknown_team line=7"
@@ -144,10 +149,11 @@ test "a token is never logged or saved" {
 test "a final score moves the standings, and survives a power failure" {
   with_town(() => {
     expect send("official", "FINAL g1 2 3 OT") == "OK"
+    version = version_of(send("official", "SHOW"))
     power_loss()
     start([])
     expect send("fan", "SHOW") == """
-      LEAGUE spots=2 win=2 loss=0 ot_win=2 ot_loss=1
+      LEAGUE spots=2 win=2 loss=0 ot_win=2 ot_loss=1 version={version}
       TEAM bears 30
       TEAM otters 21
       TEAM hawks 21
@@ -480,7 +486,7 @@ test "a sheet from before another official's score is refused, and the newer one
     expect send("official", older.replace("otters 21", "otters 20")) == "ERR stale"
     expect receive("scoreboard") == ""
     newer = send("official", "SHOW")
-    expect newer.cut('\n').0 != older.cut('\n').0
+    expect version_of(newer) != version_of(older)
     expect newer.cut('\n').1
       == "TEAM bears 32\nTEAM otters 21\nTEAM hawks 19\nTEAM wolves 12\nGAME g1 otters hawks\nEND"
 
@@ -546,7 +552,7 @@ test "a sheet that SHOW gave is accepted just if the standings haven't changed s
 
       shown = send("official", "SHOW")
       if has_changed {
-        expect sheets.all(earlier => earlier.cut('\n').0 != shown.cut('\n').0)
+        expect sheets.all(earlier => version_of(earlier) != version_of(shown))
         sheets.insert(0, shown)
       } else {
         expect shown == sheets[0]
@@ -582,7 +588,7 @@ test "a scoreboard always shows the right verdicts, and only hears of those that
   set_time_limit(120s)
   with_server(() => {
     var season = fixtures.close_race(seed), rng = random.new(seed)
-    expect send("official", sheet.write(season)) == "OK"
+    expect send("official", sheet.write(season, 0)) == "OK"
     var board = open_every_call(season)
     for event in events {
       if not season.finals.has(none) { break }
@@ -609,7 +615,8 @@ test "a scoreboard always shows the right verdicts, and only hears of those that
       }
 
       board.hear(season, receive("scoreboard"))
-      expect send("official", "SHOW") == sheet.write(season)
+      shown = send("official", "SHOW")
+      expect shown == sheet.write(season, version_of(shown))
     }
   })
 }

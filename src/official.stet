@@ -5,9 +5,9 @@ import server/auth_throttle
 import server/config
 import server/rules
 import server/saved_state
-import ./league { League }
 import ./points { Outcome }
 import ./rejection { Rejection }
+import ./sheet { Sheet }
 import ./state { State, database }
 
 pub type Official { name: Text }
@@ -27,13 +27,15 @@ pub fn Official.sign_in(socket: net.Conn, token: Str, tokens: config.Tokens) -> 
 }
 
 // Returns once the league is on disk.
-pub fn Official.set_league(self, league: League) {
-  proved require league.has_distinct_names()
+pub fn Official.set_league(self, sheet: Sheet) {
+  proved require sheet.league.has_distinct_names()
   claim if succeeds {
-    saved_state.Database.change returned _ and State.set_league(league: league) returned _
+    saved_state.Database.change returned _ and State.set_league(sheet: sheet) returned _
   }
 
-  database.change(rules.no_caller(), (draft, _) => draft.set_league(league))
+  claim before State.set_league(_, saved, _) { saved == sheet }
+
+  database.change(rules.no_caller(), (draft, tx) => draft.set_league(sheet, tx.now))
 }
 
 // Returns once the score is on disk.
@@ -42,7 +44,7 @@ pub fn Official.record_final(self, game: Str, outcome: Outcome) {
     saved_state.Database.change returned _ and State.record_final returned _
   }
 
-  claim before State.record_final(_, name, saved) { name == game and saved == outcome }
+  claim before State.record_final(_, name, saved, _) { name == game and saved == outcome }
 
-  database.change(rules.no_caller(), (draft, _) => draft.record_final(game, outcome))
+  database.change(rules.no_caller(), (draft, tx) => draft.record_final(game, outcome, tx.now))
 }

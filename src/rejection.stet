@@ -17,6 +17,7 @@ pub type Rejection =
   | unknown_game
   | no_ties        // The score is level, and the league's games can't end that way.
   | already_final  // The game has a different outcome already.
+  | stale          // The sheet's version isn't the current one.
 
 // Whether the server hangs up after this. The client may be speaking another protocol, or guessing
 // tokens, so its later lines mustn't run as commands.

@@ -9,14 +9,22 @@ pub const max_lines = 1 + max_teams + max_games
 // Lines count from 1.
 pub data BadLine { number: Int, reason: Rejection }
 
-type Setting = spots | win | loss | ot_win | ot_loss | tie
+// `version` is that of the standings that the sheet was made from. It's kept as it was written,
+// since a number that's too large for an Int is still a version, though never the current one.
+pub data Sheet { league: League, version: Text? = none }
 
-pub fn parse(heading: Str, lines: [Text]) -> League fails BadLine {
+type Setting = spots | win | loss | ot_win | ot_loss | tie | version
+
+pub fn parse(heading: Str, lines: [Text]) -> Sheet fails BadLine {
   // **Sheets.** No team or game is listed twice, and no line is left out.
-  claim if succeeds { result.has_distinct_names() }
-  claim if succeeds { result.teams.size + result.games.size == lines.size }
+  claim if succeeds { result.league.has_distinct_names() }
+  claim if succeeds {
+    result.league.teams.size + result.league.games.size == lines.size
+  }
 
-  (scoring, spots) = parse_heading(heading) catch reason { fail BadLine { number: 1, reason } }
+  (scoring, spots, version) = parse_heading(heading) catch reason {
+    fail BadLine { number: 1, reason }
+  }
 
   var teams = List<Team>(), games = List<Game>(), game_names = Set<Text>()
   var team_lines = List<Int>()
@@ -49,7 +57,7 @@ pub fn parse(heading: Str, lines: [Text]) -> League fails BadLine {
     fail BadLine { number: team_lines[team], reason: :bad_points }
   }
 
-  league
+  Sheet { league, version }
 }
 
 // Finds a team that could finish with points that no sheet may give. Its standings could then be
@@ -60,8 +68,8 @@ fn find_out_of_range(season: Season) -> Size? {
     else season.standings(unplayed: scoring.loss).find_where(total => Points.of(total) is none)
 }
 
-// Returns the points system, and the number of playoff spots.
-fn parse_heading(heading: Str) -> (Scoring, Int) {
+// Returns the points system, the number of playoff spots, and any version.
+fn parse_heading(heading: Str) -> (Scoring, Int, Text?) {
   var settings = Map<Setting, Text>()
   for word in heading.words().list()[1..] {
     (key, some(value)) = word.cut('=') else fail Rejection.bad_request
@@ -71,8 +79,12 @@ fn parse_heading(heading: Str) -> (Scoring, Int) {
   }
 
   spots = settings.get(:spots) else fail Rejection.bad_request
-  (parse_scoring(settings), spots.parse_digits(10) else fail Rejection.bad_spots)
+  version = settings.get(:version)
+  if version is some(word) and not is_digits(word) { fail Rejection.bad_request }
+  (parse_scoring(settings), spots.parse_digits(10) else fail Rejection.bad_spots, version)
 }
+
+fn is_digits(word: Str) -> Bool { not word.is_empty() and word.bytes.all(c => c.is_digit()) }
 
 fn parse_scoring(settings: Map<Setting, Text>) -> Scoring {
   win = award_for(settings, :win) else fail Rejection.bad_request
@@ -117,9 +129,9 @@ fn parse_hundredths(word: Str) -> Int {
 }
 
 // Writes the season as it stands: each team's points so far, and the games that are still to play.
-pub fn write(season: Season) -> Text {
+pub fn write(season: Season, version: Int) -> Text {
   League { scoring, spots, teams, games } = season.league
-  var sheet = "LEAGUE spots={spots} {write_scoring(scoring)}\n"
+  var sheet = "LEAGUE spots={spots} {write_scoring(scoring)} version={version}\n"
   for team, total in season.standings() {
     sheet.add("TEAM {teams[team].name} {points.text(total)}\n")
   }

@@ -9,7 +9,7 @@ test "a sheet gives the points system, the standings and the games" {
     "TEAM bears -2",
     "GAME g1 bears otters",
   ])
-  expect parsed == League {
+  expect parsed.league == League {
     scoring: Scoring { win: 300, loss: 0, overtime_win: 200, overtime_loss: 50, tie: 100 },
     spots: 1,
     teams: [Team { name: "otters", points: 2050 }, Team { name: "bears", points: -200 }],
@@ -18,7 +18,7 @@ test "a sheet gives the points system, the standings and the games" {
 }
 
 test "overtime counts as regulation does, unless the league says otherwise" {
-  expect parse("LEAGUE spots=1 win=3 loss=1", ["TEAM otters 0"]).scoring
+  expect parse("LEAGUE spots=1 win=3 loss=1", ["TEAM otters 0"]).league.scoring
     == Scoring { win: 300, loss: 100, overtime_win: 300, overtime_loss: 100, tie: none }
 }
 
@@ -37,6 +37,10 @@ test "a bad heading is told why" {
     ("spots=0 win=2", :bad_spots),
     ("spots=2 win=2", :bad_spots),
     ("spots=-1 win=2", :bad_spots),
+    ("spots=1 win=2 version=", :bad_request),
+    ("spots=1 win=2 version=-1", :bad_request),
+    ("spots=1 win=2 version=+1", :bad_request),
+    ("spots=1 win=2 version=1.0", :bad_request),
   ]
   (settings, reason) = cases[each(0..cases.size)]
   expect parse("LEAGUE {settings}", ["TEAM otters 0"]) fails BadLine { number: 1, reason }
@@ -89,17 +93,17 @@ test "a team has to stay within the limit on points, even if it wins or loses ev
 }
 
 test "a sheet is written as it's read" {
-  first = "LEAGUE spots=1 win=3 loss=-1 ot_win=2 ot_loss=0.5 tie=1"
+  first = "LEAGUE spots=1 win=3 loss=-1 ot_win=2 ot_loss=0.5 tie=1 version=7"
   lines: List<Text> = ["TEAM otters 20.5", "TEAM bears 0", "GAME g1 bears otters"]
-  expect write(Season(parse(first, lines))) == "{first}\n{lines.join("\n")}\nEND"
+  expect write(Season(parse(first, lines).league), 7) == "{first}\n{lines.join("\n")}\nEND"
 }
 
 test "a season that's shown and sent back has the same points, system and games left" (seed: Int) {
   season = fixtures.close_race(seed)
-  lines = write(season).lines().map(line => "{line}")
+  lines = write(season, 1).lines().map(line => "{line}")
   expect lines.last() == "END"
 
-  again = parse(lines[0], lines[1..lines.size - 1])
+  again = parse(lines[0], lines[1..lines.size - 1]).league
   expect (again.scoring, again.spots) == (season.league.scoring, season.league.spots)
   expect again.teams.map(team => team.name) == season.league.teams.map(team => team.name)
   expect Season(again).standings() == season.standings()
@@ -114,8 +118,8 @@ test "a season that's shown and sent back has the same points, system and games 
 
 // Reads what `write` wrote. Returns none if the sheet is refused.
 fn read_back(season: Season) -> League? {
-  lines = write(season).lines().map(line => "{line}")
-  parse(lines[0], lines[1..lines.size - 1]) catch _ { none }
+  lines = write(season, 1).lines().map(line => "{line}")
+  parse(lines[0], lines[1..lines.size - 1]).league catch _ { none }
 }
 
 // The season after each of these scores, with the one before any of them first.

@@ -3,10 +3,10 @@ import server/saved_state
 import server/store
 import ./board { Board }
 import ./finding { Finding }
-import ./league { League }
 import ./points { Outcome }
 import ./rejection { Rejection }
 import ./season { Season }
+import ./sheet { Sheet }
 
 // A server holds one league, so a table has at most one row, with this key.
 const only_row = 0
@@ -17,6 +17,8 @@ pub data Snapshot { board: Frozen<Board>, edition: Int, revision: Int }
 
 pub type State {
   seasons: store.Table<Int, Season> = store.Table(max_rows: 1),
+  // Tells these standings from any that came before, so that an old sheet can be refused.
+  pub readonly version: Int = 0,
   // The answers aren't saved, since they can be worked out again. They're in the store so that a
   // score and its effect on them are one change.
   snapshots: store.Table<Int, Snapshot, store.Unsaved> = store.Table(max_rows: 1),
@@ -36,10 +38,23 @@ pub State is saved_state.Stored {
       )
     tx.guard_rule("a score is kept until the league is replaced", keeps_scores)
 
+    has_changed = after.edition() > before.edition()
+      or after.seasons.get(only_row) != before.seasons.get(only_row)
+    is_versioned = if has_changed {
+      after.version > before.version
+    } else {
+      after.version == before.version
+    }
+
+    tx.guard_rule("the version goes up just when the standings change", is_versioned)
+
     // **Every change.** No change can break those rules, reuse an edition, or alter the board
     // without waking whoever is watching it.
     if not tx.skips_proof {
-      proved require if before.is_valid() { after.is_valid() and is_current and keeps_scores }
+      proved require if before.is_valid() {
+        after.is_valid() and is_current and keeps_scores and is_versioned
+      }
+
       proved require if before.shown() is some(earlier) {
         after.shown() is some(now)
           and now.edition >= earlier.edition
@@ -82,19 +97,37 @@ pub fn State.restore_board(edit self) {
 }
 
 // Replaces the league, if there was one.
-pub fn State.set_league(edit self, league: League) {
-  proved require league.has_distinct_names()
-  claim @saved_season() is some(season)
-    and season.league == league
-    and every final in season.finals { final is none }
-  claim @shown() is some(now) and now.edition > (old @shown()?.edition else 0)
+pub fn State.set_league(edit self, sheet: Sheet, time: Moment) fails Rejection {
+  proved require sheet.league.has_distinct_names()
 
-  season = Season(league)
-  @seasons.put(only_row, season)
+  // **Old sheets.** A sheet is refused just if there's a league, and the sheet has another version.
+  claim fails
+    == (old @saved_season() is not none
+      and sheet.version is some(given)
+      and given.parse_digits(10) != old @version)
+  claim if fails { identical(self, old self) }
+  claim if succeeds {
+    @saved_season() is some(season)
+      and season.league == sheet.league
+      and every final in season.finals { final is none }
+  }
+
+  claim if succeeds {
+    @shown() is some(now) and now.edition > (old @shown()?.edition else 0)
+  }
+
+  if @is_stale(sheet) { fail Rejection.stale }
+  season = Season(sheet.league)
+  @save(season, time)
   @publish(Board(season), @edition() + 1)
 }
 
-pub fn State.record_final(edit self, name: Str, outcome: Outcome) fails Rejection {
+fn State.is_stale(self, sheet: Sheet) -> Bool {
+  given = sheet.version else return false
+  @seasons.has(only_row) and given.parse_digits(10) != @version
+}
+
+pub fn State.record_final(edit self, name: Str, outcome: Outcome, time: Moment) fails Rejection {
   // **Saving a score.** A score is accepted just if the league has that game and allows that
   // outcome, and the game has no other. It's then saved for that game, and nothing else is.
   claim succeeds == (old @shown() is some(earlier) and accepts(earlier.board.season, name, outcome))
@@ -118,7 +151,7 @@ pub fn State.record_final(edit self, name: Str, outcome: Outcome) fails Rejectio
   Snapshot { board, edition, .. } = @snapshot()
   game = board.season.league.find_game(name) else fail Rejection.unknown_game
   next = board.after_final(game, outcome) else return
-  @seasons.put(only_row, next.season)
+  @save(next.season, time)
   @publish(next, edition)
 }
 
@@ -137,6 +170,13 @@ pub fn State.record_finding(edit self, finding: Finding) {
 
   Snapshot { board, edition, .. } = @latest() else panic("a search needs a league")
   if board.after_search(finding) is some(next) { @publish(next, edition) }
+}
+
+// The version keeps up with the clock. If it only counted, a new server or a restored backup would
+// give out the same numbers as the sheets that officials still hold, for other standings.
+fn State.save(edit self, season: Season, time: Moment) {
+  @seasons.put(only_row, season)
+  @version = max(@version + 1, time.ms())
 }
 
 fn State.publish(edit self, take board: Board, edition: Int) {

@@ -2,11 +2,15 @@
 // weakened.
 import ./fixtures
 
+const noon = Moment.from_ms(43_200_000)
+
+fn town_sheet(version: Text? = none) -> Sheet { Sheet { league: fixtures.town().league, version } }
+
 // The town's league, with a score for g1.
 fn sample() -> State {
   var state = State {}
-  state.set_league(fixtures.town().league)
-  state.record_final("g1", :home)
+  state.set_league(town_sheet(), noon)
+  state.record_final("g1", :home, noon)
   state
 }
 
@@ -20,7 +24,7 @@ fn is_allowed(change: fn(edit State) fails Rejection) -> Bool {
 
 // Saves a season and its board, without saying that the league was replaced.
 fn State.overwrite(edit self, season: Season) {
-  @seasons.put(only_row, season)
+  @save(season, noon)
   @publish(Board(season), @edition())
 }
 
@@ -31,15 +35,46 @@ test "a score can't be lost or changed, unless the league is replaced" {
   expect not is_allowed(state => {
     _ = state.seasons.remove(only_row)
     _ = state.snapshots.remove(only_row)
+    state.version += 1
   })
 
-  expect is_allowed(state => state.record_final("g2", :away))
-  expect is_allowed(state => state.set_league(fixtures.town().league))
+  expect is_allowed(state => state.record_final("g2", :away, noon))
+  expect is_allowed(state => state.set_league(town_sheet(), noon))
 }
 
 test "a score can't be saved without its board, nor a board without its score" {
   board = sample().snapshot().board.after_final(1, :away) else panic("the score is new")
-  expect not is_allowed(state => state.seasons.put(only_row, board.season))
+  expect not is_allowed(state => state.save(board.season, noon))
   expect not is_allowed(state => state.publish(board, state.edition()))
   expect is_allowed(state => state.overwrite(board.season))
+}
+
+test "the version has to go up with a score or a league, and may not move otherwise" {
+  expect not is_allowed(state => {
+    if each(true, false) {
+      state.record_final("g2", :away, noon)
+    } else {
+      state.set_league(town_sheet(), noon)
+    }
+
+    state.version = sample().version - each(0, 1)
+  })
+
+  expect not is_allowed(state => state.version += each(-1, 1))
+}
+
+test "the version goes up even if the clock stands still or is set back" {
+  var state = sample()
+  state.record_final("g2", :away, each(noon, Moment.epoch()))
+  expect state.version > sample().version
+}
+
+test "a version is compared as a number, however many digits it has" {
+  var state = sample()
+  huge = town_sheet("9".repeat(40))
+  expect state.set_league(huge, noon) fails :stale
+  expect state.set_league(town_sheet("{"0".repeat(40)}{state.version}"), noon) succeeds
+
+  var fresh = State {}
+  expect fresh.set_league(huge, noon) succeeds
 }

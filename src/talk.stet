@@ -150,7 +150,10 @@ fn Session.respond(
       official.record_final(game, parse_score(words[2..]))
       "OK"
     }
-    ["SHOW"] => sheet.write(database.state().snapshot().board.season)
+    ["SHOW"] => {
+      standings = database.state()  // It's read once, so the version is that of this season.
+      sheet.write(standings.snapshot().board.season, standings.version)
+    }
     ["ASK", team] => @calls.open(database.state().snapshot(), team)
     ["DROP", team] => {
       @calls.close(team)
