@@ -3,8 +3,8 @@ import random
 import sim
 import tasks
 import server/scenarios {
-  checkpoint, close, count_files_containing, power_loss, send_sigterm, set_disk_fault, start, wait,
-  write_bytes,
+  checkpoint, close, count_files_containing, kill, power_loss, send_sigterm, set_disk_fault, start,
+  wait, write_bytes,
 }
 import ./fixtures
 import ./points { Outcome }
@@ -494,6 +494,98 @@ test "a sheet from before another official's score is refused, and the newer one
     expect send("official", corrected) == "OK"
     expect receive("scoreboard") == "CALL hawks alive through=g1:away miss=g1:home"
     expect send("official", corrected) == "ERR stale"
+  })
+}
+
+test "a resent score, a rejected one and a crash leave a sheet good" {
+  with_town(() => {
+    expect send("official", "FINAL g2 3 2 OT") == "OK"
+    shown = send("official", "SHOW")
+    expect send("official", "FINAL g2 5 4 OT\nFINAL g2 0 1") == "OK\nERR already_final"
+
+    kill()
+    start([])
+    sign_in("later")
+    expect send("later", "SHOW") == shown
+    expect send("later", shown) == "OK"
+  })
+}
+
+test "a search leaves a sheet good" {
+  with_server(() => {
+    shown = send("official", "{close_race}\nSHOW").trim_prefix("OK\n")
+    expect final_word("scoreboard", "hawks") == "CALL hawks eliminated by=search"
+    expect send("official", shown) == "OK"
+  })
+}
+
+test "a sheet is stale once the same league has been sent again, but a new server takes it" {
+  with_town(() => {
+    kept = send("official", "SHOW")
+    expect send("official", town) == "OK"
+    kill()
+    start([])
+    sign_in("later")
+    expect send("later", kept) == "ERR stale"
+
+    restart_on("elsewhere")
+    expect send("official", "{kept}\n{kept}") == "OK\nERR stale"
+  })
+}
+
+test "when two officials send back the same version at once, only one is accepted" {
+  with_town(() => {
+    sign_in("other")
+    shown = send("official", "SHOW")
+    replies = simulate(only: [], () => {
+      tasks.map(
+        [("official", "otters 21"), ("other", "otters 22")],
+        ((name, otters)) => send(name, shown.replace("otters 20", otters)),
+      )
+    })
+
+    expect replies.sorted() == ["ERR stale", "OK"]
+    expect send("fan", "SHOW").contains(if replies[0] == "OK" { "otters 21" } else { "otters 22" })
+  })
+}
+
+test "a score that comes in at the same time as a sheet is never lost" {
+  with_town(() => {
+    sign_in("other")
+    corrected = send("official", "SHOW").replace("bears 30", "bears 29")
+    (to_sheet, to_score) = simulate(only: [], () => {
+      tasks.all(() => send("official", corrected), () => send("other", "FINAL g3 1 4"))
+    })
+
+    shown = send("fan", "SHOW")
+    expect to_score == "OK" and shown.contains("TEAM wolves 12\n")
+    expect to_sheet == if shown.contains("TEAM bears 29\n") { "OK" } else { "ERR stale" }
+  })
+}
+
+test "whatever fails, a score and its version are saved together" {
+  with_town(() => {
+    before = send("fan", "SHOW")
+    _ = simulate(() => send("official", "FINAL g1 3 2"))
+
+    restart_on("data")
+    has_score = send("official", "SHOW").contains("TEAM otters 22\n")
+    expect send("official", before) == if has_score { "ERR stale" } else { "OK" }
+  })
+}
+
+test "a mistake in an old sheet is reported before its age" {
+  with_town(() => {
+    shown = send("official", "SHOW")
+    expect send("official", "FINAL g1 2 0") == "OK"
+    version = "version={version_of(shown)}"
+    for (right, wrong, reply) in [
+      ("g1 otters hawks", "g1 otters lions", "ERR unknown_team line=6"),
+      (version[..], "version=x", "ERR bad_request line=1"),
+      ("LEAGUE", "LEAGUE {version}", "ERR duplicate line=1"),
+    ] {
+      expect send("official", shown.replace(right, wrong)) == reply
+    }
   })
 }
 

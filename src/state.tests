@@ -78,3 +78,11 @@ test "a version is compared as a number, however many digits it has" {
   var fresh = State {}
   expect fresh.set_league(huge, noon) succeeds
 }
+
+test "a league that was saved without a version is at 0, and still refuses any other" {
+  var state = State {}
+  state.seasons.put(only_row, fixtures.town())
+  state.restore_board()
+  expect state.set_league(town_sheet("1"), noon) fails :stale
+  expect state.set_league(town_sheet("0"), noon) succeeds
+}
