@@ -22,6 +22,8 @@ pub fn parse(heading: Str, lines: [Text]) -> Sheet fails BadLine {
     result.league.teams.size + result.league.games.size == lines.size
   }
 
+  claim if succeeds { keeps_version(heading, result.version) }
+
   (scoring, spots, version) = parse_heading(heading) catch reason {
     fail BadLine { number: 1, reason }
   }
@@ -60,6 +62,16 @@ pub fn parse(heading: Str, lines: [Text]) -> Sheet fails BadLine {
   Sheet { league, version }
 }
 
+// Whether any version that the heading gives is this one. If it were dropped, an old sheet would
+// pass for a new season.
+spec fn keeps_version(heading: Str, version: Text?) -> Bool {
+  every at, word in heading.word_list() { at == 0 or agrees_on_version(word, version) }
+}
+
+spec fn agrees_on_version(word: [u8], version: Text?) -> Bool {
+  if word.starts_with("version=") { version is some(kept) and kept.bytes == word[8..] }
+}
+
 // Finds a team that could finish with points that no sheet may give. Its standings could then be
 // shown, but not sent back.
 fn find_out_of_range(season: Season) -> Size? {
@@ -70,10 +82,16 @@ fn find_out_of_range(season: Season) -> Size? {
 
 // Returns the points system, the number of playoff spots, and any version.
 fn parse_heading(heading: Str) -> (Scoring, Int, Text?) {
+  claim if succeeds { keeps_version(heading, result.2) }
+
   var settings = Map<Setting, Text>()
-  for word in heading.words().list()[1..] {
+  words = heading.words().list()[1..]
+  for at, word in words {
+    invariant every done in 0..at { agrees_on_version(words[done].bytes, settings.get(:version)) }
+
     (key, some(value)) = word.cut('=') else fail Rejection.bad_request
     setting = Setting.from_name(key) else fail Rejection.bad_request
+    prove if word.starts_with("version=") { key == "version" and value.bytes == word.bytes[8..] }
     if settings.has(setting) { fail Rejection.duplicate }
     settings[setting] = value
   }

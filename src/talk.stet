@@ -3,12 +3,13 @@ import error
 import net
 import server/config
 import server/listener
+import server/saved_state
 import ./calls { Calls }
 import ./official { Official }
 import ./points { Outcome }
 import ./rejection { Rejection }
 import ./sheet { BadLine }
-import ./state { Snapshot, database }
+import ./state { Snapshot, State, database }
 
 const max_line_size = 256
 const idle_timeout = 5m  // for a connection with no open calls
@@ -119,7 +120,12 @@ fn Session.respond(
 
   // **Confirming.** A league or a score only gets its reply once it has been saved, and a request
   // that's rejected has saved nothing.
-  claim if succeeds and request.first() == "LEAGUE" { Official.set_league returned _ }
+  claim if succeeds and request.first() == "LEAGUE" {
+    any sheet.parse(heading, _) returned parsed {
+      heading == line and Official.set_league(sheet: parsed) returned _
+    }
+  }
+
   claim if succeeds and request.first() == "FINAL" {
     any Official.record_final(_, game, outcome) returned _ {
       request.size >= 2 and game == request[1] and is_score(request[2..], outcome)
@@ -132,6 +138,14 @@ fn Session.respond(
 
   claim if succeeds and request.first() == "ASK" {
     any Calls.open(_, _, team) returned told { request.get(1) == team and result == told }
+  }
+
+  // SHOW's season and its version come from one reading of the state.
+  claim if succeeds and request.first() == "SHOW" {
+    any saved_state.Database<State>.state(_) returned standings {
+      standings.latest() is some(snapshot)
+        and result == sheet.write(snapshot.board.season, standings.version)
+    }
   }
 
   words = line.words().list()
@@ -151,7 +165,7 @@ fn Session.respond(
       "OK"
     }
     ["SHOW"] => {
-      standings = database.state()  // It's read once, so the version is that of this season.
+      standings = database.state()
       sheet.write(standings.snapshot().board.season, standings.version)
     }
     ["ASK", team] => @calls.open(database.state().snapshot(), team)
