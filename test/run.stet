@@ -1,5 +1,6 @@
 // Tries the built server on what a simulation can't show: the largest league with many scoreboards,
-// searches that really use up their time, and scores that come in while a search is running.
+// searches that really use up their time, scores that come in while a search is running, and a
+// crowd of scoreboards that could use up its file descriptors.
 import exec
 import net
 import settings
@@ -156,21 +157,90 @@ fn try_busy_league(port: net.Port) {
   })
 }
 
-fn main() {
+// ## A crowd of scoreboards
+
+const descriptors = 1_024
+const capacity = 704  // the connections that the server can hold with those
+const places = 528    // the connections that may have open calls
+
+const town = "LEAGUE spots=2 win=2 ot_loss=1\nTEAM bears 30\nTEAM otters 20\nTEAM hawks 19\n"
+  + "TEAM wolves 10\nGAME g1 otters hawks\nGAME g2 bears otters\nGAME g3 hawks wolves\nEND"
+
+// A connection that stays open until it's dropped.
+type Fan { socket: net.Conn, client: listener.Connection }
+
+// Adds a fan who asks about the hawks. Returns whether the call was opened.
+fn join(edit fans: List<Fan>, port: net.Port) -> Bool {
+  socket = net.connect("127.0.0.1", port)
+  var client = listener.wrap_outgoing(socket.id(), 60s)
+  reply = request(edit client, "ASK hawks")
+  is_open = reply.starts_with("CALL hawks ")
+  check(is_open or (reply == "ERR full" and is_hung_up(edit client)), "it's a call or a goodbye")
+  fans.push(Fan { socket, client })
+  is_open
+}
+
+fn is_hung_up(edit client: listener.Connection) -> Bool {
+  _ = next_line(edit client) catch reason { return reason is :closed }
+  false
+}
+
+fn try_crowd(port: net.Port) {
+  publish(port, town)
+  var fans = List<Fan>()
+  opened = List.filled_by(capacity, _ => join(edit fans, port))
+  with_client(port, official => {
+    check(request(edit official, "AUTH {token}") == "OK", "an official gets in")
+    check(request(edit official, "FINAL g2 3 2 OT") == "OK", "the score is accepted")
+  })
+
+  check(opened == List.filled_by(capacity, at => at < places), "the first {places} get calls")
+  check(request(edit fans[0].client, "ASK bears").starts_with("CALL bears "), "they can open more")
+
+  // One closes its connection, which the server needs a moment to notice, and one drops its call.
+  _ = fans.remove(2)
+  var tries = 0
+  while not join(edit fans, port) {
+    tries += 1
+    check(tries < 100, "a closed connection frees its place")
+    _ = tasks.sleep(100ms)
+  }
+
+  check(request(edit fans[1].client, "DROP hawks") == "OK", "the call is dropped")
+  check(join(edit fans, port), "a dropped call frees its place")
+  check(not join(edit fans, port), "no other place is free")
+
+  with_client(port, official => {
+    check(request(edit official, "AUTH {token}") == "OK", "an official still gets in")
+    check(request(edit official, "FINAL g3 1 4") == "OK", "the next score is accepted")
+  })
+
+  check(next_line(edit fans[0].client).starts_with("CALL hawks tiebreak "), "calls stay open")
+}
+
+fn with_server<E>(work: fn(net.Port) fails E) {
   program = Env.get("PROGRAM") else panic("PROGRAM isn't set")
   port = settings.port("PORT") else panic("PORT isn't set")
   command = exec.any_program(program, ["--listen", "127.0.0.1:{port}", "--search-time", "2s"])
   start = exec.Start {
     output: :pipe,
     error: :inherit,
+    limits: [exec.ResourceLimit { resource: :files, soft: descriptors, hard: descriptors }],
     settings: [exec.EnvVar { name: "TOKENS", value: "ann:{token}" }],
   }
 
   :started(server) = exec.start(command, start) else panic("the server didn't start")
   if Exec.stream(server, :output)?.next() is none { panic("the server didn't start") }
 
-  try_largest_league(port)
-  try_busy_league(port)
-  try_hard_league(port)
+  work(port)
   check(exec.stop(server, :term, 10s) is :exited(0), "the server stops cleanly")
+}
+
+fn main() {
+  with_server(port => try_crowd(port))
+  with_server(port => {
+    try_largest_league(port)
+    try_busy_league(port)
+    try_hard_league(port)
+  })
 }
