@@ -20,12 +20,12 @@ data Options is cli.Cli {
   search_time: Duration = 5s,  // the processor time that a search gets before it answers undecided
 }
 
-fn serve(options: Options, tokens: config.Tokens) {
+fn serve(options: Options, listening: listener.Options, tokens: config.Tokens) {
   address = options.listen
   has_listened = listener.serve(
     address.host,
     address.port,
-    talk.options,
+    listening,
     port => Console.line("listening on {address.line_with_port(port)}"),
     connection => talk.handle_connection(edit connection, tokens),
     talk.send_goodbye,
@@ -34,13 +34,15 @@ fn serve(options: Options, tokens: config.Tokens) {
   if not has_listened { tasks.quit(1) }
 }
 
-fn main() {
+fn run(listening: listener.Options) {
   system.private_file_modes()  // so that this machine's other users can't read what it saves
   options = cli.read<Options>("playoffs")
   tokens = config.tokens_from_env("TOKENS")
   data: Path = options.data?.path() else "data"
   with saved_state.Store = database.open_in(data, saved_state.Options {}) {
     database.change(rules.no_caller(), (state, _) => state.restore_board())
-    database.upkeep().run(() => serve(options, tokens))
+    database.upkeep().run(() => serve(options, listening, tokens))
   }
 }
+
+fn main() { run(talk.options) }

@@ -653,6 +653,84 @@ test "a sheet that SHOW gave is accepted just if the standings haven't changed s
   })
 }
 
+// ## Room for officials
+
+// Starts a server that can hold only this many connections, and gives it the town's league.
+fn with_small_server(capacity: Int, scenario: fn()) {
+  scenarios.run(
+    () => {
+      run(listener.Options { ..talk.options, max_connections: capacity })
+      0
+    },
+    settings: ["--listen", "127.0.0.1:8090", "TOKENS=ann:{token}"],
+    () => {
+      send_as_new_official(town)
+      scenario()
+    },
+  )
+}
+
+// Connects, signs in, has the request accepted, and leaves.
+fn send_as_new_official(request: Str) {
+  expect send("official", "AUTH {token}\n{request}") == "OK\nOK"
+  close("official")
+}
+
+type Club = hawks | wolves
+type Move = ask(Club) | drop(Club) | leave | be_hung_up_on | overrun | remove_wolves
+type Moves = List<(u8, Move)> where it.size <= 12
+
+test "whatever scoreboards do, an ASK is refused just if no place is free, and an official gets in" (
+  moves: Moves,
+) {
+  set_time_limit(120s)
+  with_small_server(9, () => {
+    // What each of eight scoreboards has asked about. They begin by taking all six places.
+    var calls = List.filled(8, Set<Club>()), has_wolves = true
+    rush: List<(u8, Move)> = List.filled_by(8, at => (u8(at), :ask(Club.all[at % 2])))
+    for (number, move) in rush + moves {
+      who = Int(number) % 8
+      name = "scoreboard{who}"
+      _ = receive(name)
+      match move {
+        :ask(club) => {
+          reply = send(name, "ASK {club.name}")
+          if club is :wolves and not has_wolves {
+            expect reply == "ERR unknown_team"
+          } else if calls[who].is_empty() and calls.count(open => not open.is_empty()) == 6 {
+            expect reply == "ERR full" and is_closed(name)
+            close(name)
+          } else {
+            expect reply.starts_with("CALL {club.name} ")
+            calls[who].add(club)
+          }
+        }
+        :drop(club) => {
+          expect send(name, "DROP {club.name}") == "OK"
+          calls[who].swap_remove(club)
+        }
+        :leave | :be_hung_up_on | :overrun => {
+          if move is :be_hung_up_on { expect send(name, "HELLO") == "ERR unknown_command" }
+          if move is :overrun { expect send(name, "A".repeat(300)) == "ERR too_long" }
+          close(name)
+          calls[who] = Set()
+        }
+        :remove_wolves => {
+          send_as_new_official(town.replace("wolves", "foxes"))
+          has_wolves = false
+          for edit open in calls { open.swap_remove(:wolves) }
+        }
+      }
+
+      send_as_new_official("FINAL g2 3 2 OT")
+    }
+
+    for who, open in calls {
+      if not open.is_empty() { expect not is_closed("scoreboard{who}") }
+    }
+  })
+}
+
 // ## The whole server against the plain model
 
 type Event = score | repeated_score | contradicted_score | power_cut
