@@ -13,9 +13,6 @@
 - **May a score cancel a search that it didn't spoil?** Today a team has one search at a time, so it
   does if it reopens a question that the team's verdict needs first. The canceled search starts over
   later. The alternative is to run a team's searches side by side, which takes more processor time.
-- **Should officials get in when the server is full?** An open call keeps its connection for as long
-  as it likes, and on a private network one client can take them all. Officials then get `ERR full`.
-  The alternatives are to hang up on a quiet scoreboard, or to limit each address.
 
 ## Rules that must always hold
 1. When we're told that we can qualify, we're given a result for every remaining game, and those
@@ -29,6 +26,7 @@
 6. Only the league's officials can change the standings, and a confirmed score is never lost unseen.
    A sheet with a version only replaces the very standings that `SHOW` gave with that version, and
    only a sheet without one replaces anything else.
+7. However many calls scoreboards open, they leave room for an official to connect.
 
 ## Other rules
 - A score is kept as its outcome, not its goals. Sending 4 1 after 3 2 is the same score again.
@@ -44,5 +42,8 @@
   question or for none. Its answer is then checked against the new score.
 - Questions are worked on whether or not a call is open for them.
 - Answers aren't saved. After a restart they're worked out again, and the examples may differ.
+- Connections with open calls may take three quarters, rounded down, of those that the server can
+  hold. Each counts once, even an official's, until its last call is dropped or gone, or it ends.
+- An `ASK` only gets `full` if nothing else is wrong with it. No open call is closed to make room.
 - A connection with no open calls is closed after five idle minutes, counted from its last request or
   its last `GONE`. A request, including a whole league, has 30 seconds to arrive.

@@ -1,6 +1,7 @@
 // The calls that one connection has open. A call is told its team's verdict when it's opened, and
 // again whenever that changes.
 import ./call_line { tells, verdict_words }
+import ./places { Place, Places }
 import ./points { Outcome }
 import ./rejection { Rejection }
 import ./state { Snapshot }
@@ -9,7 +10,9 @@ import ./verdict { Verdict, is_true, is_unspoiled }
 // The last thing that a call was told.
 pub data Told { edition: Int, verdict: Verdict }
 
-pub type Calls { pub readonly by_team: Map<Text, Told> = Map() }
+pub type Calls { pub readonly by_team: Map<Text, Told> = Map(), place: Place? = none }
+  // **Places.** A connection holds one place while it has any calls, and none otherwise.
+  claim (@place is none) == @by_team.is_empty()
 
 // Whether the call was last told its team's verdict on this board, apart from the games that have
 // been played since.
@@ -42,7 +45,15 @@ pub fn Calls.is_empty(self) -> Bool { @by_team.is_empty() }
 
 // Returns the line to send.
 pub fn Calls.open(edit self, snapshot: Snapshot, name: Str) -> Text fails Rejection {
-  claim succeeds == snapshot.board.season.league.teams.any(team => team.name == name)
+  // A call for one of the league's teams is only refused if it needs a place, and none is free.
+  claim if not snapshot.board.season.league.teams.any(team => team.name == name) {
+    fails :unknown_team
+  } else if (old self).is_empty() and Places.reserve returned none {
+    fails :full
+  } else {
+    succeeds
+  }
+
   claim if succeeds {
     @has_told(result, snapshot, name) and @is_up_to_date(snapshot, name)
   }
@@ -50,13 +61,15 @@ pub fn Calls.open(edit self, snapshot: Snapshot, name: Str) -> Text fails Reject
   claim if succeeds { @differs_only_at(old self, name) } else { identical(self, old self) }
 
   team = snapshot.board.season.league.find_team(name) else fail Rejection.unknown_team
-  @tell(snapshot, name, team, verdict.of(snapshot.board, team))
+  if @place is none { @place = Places.reserve() else fail Rejection.full }
+  tell(edit @by_team, snapshot, name, team, verdict.of(snapshot.board, team))
 }
 
 pub fn Calls.close(edit self, name: Str) {
   claim not @by_team.has(name) and @differs_only_at(old self, name)
 
   @by_team.retain((team, _) => team != name)
+  if @by_team.is_empty() { @place = none }
 }
 
 // Returns a line to send, unless an open call already knows all that there is to know.
@@ -96,11 +109,17 @@ pub fn Calls.news(edit self, snapshot: Snapshot, name: Str) -> Text? {
   current = verdict.of(snapshot.board, team)
   if told.edition == snapshot.edition and told.verdict.agrees_with(current, season) { return none }
 
-  @tell(snapshot, name, team, current)
+  tell(edit @by_team, snapshot, name, team, current)
 }
 
-fn Calls.tell(edit self, snapshot: Snapshot, name: Str, team: Size, current: Verdict) -> Text {
-  @by_team[name] = Told { edition: snapshot.edition, verdict: current }
+fn tell(
+  edit by_team: Map<Text, Told>,
+  snapshot: Snapshot,
+  name: Str,
+  team: Size,
+  current: Verdict,
+) -> Text {
+  by_team[name] = Told { edition: snapshot.edition, verdict: current }
   call_line.write(snapshot.board.season, team, current)
 }
 

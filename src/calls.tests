@@ -1,7 +1,10 @@
 import ./board { Board }
 import ./finding { Finding }
 import ./fixtures
+import ./places { Pool }
 import ./questions { Question }
+
+with Places = Pool(2)
 
 fn snapshot_of(board: Board, edition: Int = 1) -> Snapshot {
   Snapshot { board: Frozen.of(board), edition, revision: 1 }

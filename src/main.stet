@@ -10,6 +10,7 @@ import server/config
 import server/listener
 import server/rules
 import server/saved_state
+import ./places { Places, Pool }
 import ./searchers
 import ./state { database }
 import ./talk
@@ -41,7 +42,9 @@ fn run(listening: listener.Options) {
   data: Path = options.data?.path() else "data"
   with saved_state.Store = database.open_in(data, saved_state.Options {}) {
     database.change(rules.no_caller(), (state, _) => state.restore_board())
-    database.upkeep().run(() => serve(options, listening, tokens))
+    with Places = Pool(Size(listening.effective_max_connections())) {
+      database.upkeep().run(() => serve(options, listening, tokens))
+    }
   }
 }
 

@@ -691,17 +691,16 @@ test "whatever scoreboards do, an ASK is refused just if no place is free, and a
     for (number, move) in rush + moves {
       who = Int(number) % 8
       name = "scoreboard{who}"
-      _ = receive(name)
+      expect not is_closed(name)  // This also reads its news.
       match move {
         :ask(club) => {
-          reply = send(name, "ASK {club.name}")
+          reply = write_bytes(name, "ASK {club.name}\n", 1s)
           if club is :wolves and not has_wolves {
-            expect reply == "ERR unknown_team"
+            expect reply.bytes() == "ERR unknown_team\n" and not reply.is_closed()
           } else if calls[who].is_empty() and calls.count(open => not open.is_empty()) == 6 {
-            expect reply == "ERR full" and is_closed(name)
-            close(name)
+            expect reply.bytes() == "ERR full\n" and reply.is_closed()
           } else {
-            expect reply.starts_with("CALL {club.name} ")
+            expect reply.bytes().starts_with("CALL {club.name} ") and not reply.is_closed()
             calls[who].add(club)
           }
         }

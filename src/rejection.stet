@@ -18,7 +18,10 @@ pub type Rejection =
   | no_ties        // The score is level, and the league's games can't end that way.
   | already_final  // The game has a different outcome already.
   | stale          // The sheet's version isn't the current one.
+  | full           // As many connections have open calls as may.
 
 // Whether the server hangs up after this. The client may be speaking another protocol, or guessing
-// tokens, so its later lines mustn't run as commands.
-pub fn Rejection.ends_connection(self) -> Bool { self is :unknown_command | :denied | :try_later }
+// tokens, so its later lines mustn't run as commands. Or it's using room that's kept for officials.
+pub fn Rejection.ends_connection(self) -> Bool {
+  self is :unknown_command | :denied | :try_later | :full
+}
