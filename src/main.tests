@@ -676,6 +676,41 @@ fn send_as_new_official(request: Str) {
   close("official")
 }
 
+test "when several scoreboards ask for the last place at once, only one gets it" {
+  with_small_server(8, () => {
+    for at in 0..5 {
+      expect send("early{at}", "ASK hawks").starts_with("CALL hawks ")
+    }
+
+    replies = simulate(only: [], () => tasks.map_index(2, at => send("late{at}", "ASK wolves")))
+    expect replies.sorted() == ["CALL wolves eliminated by=bounds", "ERR full"]
+    send_as_new_official("FINAL g3 1 4")
+  })
+}
+
+test "with no place free, a wrong ASK still gets its own error, and SHOW still works" {
+  with_small_server(4, () => {
+    for at in 0..3 {
+      expect send("early{at}", "ASK hawks").starts_with("CALL hawks ")
+    }
+
+    expect send("late", "ASK lions\nASK\nASK hawks bears")
+      == "ERR unknown_team\nERR bad_request\nERR bad_request"
+    expect send("late", "SHOW").ends_with("END")
+    expect send("late", "ASK hawks\nSHOW") == "ERR full"
+  })
+}
+
+test "a scoreboard that's cut off partway through a request gives up its place" {
+  with_small_server(2, () => {
+    expect send("first", "ASK hawks").starts_with("CALL hawks ")
+    _ = write_bytes("first", "ASK be", 1s)
+    expect send("second", "ASK hawks") == "ERR full"
+    wait(31s)
+    expect send("third", "ASK hawks").starts_with("CALL hawks ")
+  })
+}
+
 type Club = hawks | wolves
 type Move = ask(Club) | drop(Club) | leave | be_hung_up_on | overrun | remove_wolves
 type Moves = List<(u8, Move)> where it.size <= 12
