@@ -91,7 +91,6 @@ fn parse_heading(heading: Str) -> (Scoring, Int, Text?) {
 
     (key, some(value)) = word.cut('=') else fail Rejection.bad_request
     setting = Setting.from_name(key) else fail Rejection.bad_request
-    prove if word.starts_with("version=") { key == "version" and value.bytes == word.bytes[8..] }
     if settings.has(setting) { fail Rejection.duplicate }
     settings[setting] = value
   }
