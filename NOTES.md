@@ -1,18 +1,16 @@
 # Notes
 
 ## Open questions
-- **Will officials ever share a public Internet address with the scoreboards?** We assume not, since
-  the network is a trusted one. Once three quarters of the connections are taken, Stet's listener
-  turns away an Internet address that holds half of them, so an official there would get `ERR full`.
-  Local and private addresses have no such limit.
+None.
 
 ## Rules that must always hold
 1. When we're told that we can qualify, we're given a result for every remaining game, and those
    results really put us through.
 2. Nobody is told that they're eliminated while some results would save them, or that they've
-   clinched while some results would leave them out.
+   clinched while some results would leave them out. That counts the results' effect on tiebreaks.
 3. A search that runs out of time answers undecided. It never eliminates anyone.
-4. Points are counted exactly, by the league's own system, and no game is counted twice.
+4. Points are counted exactly, by the league's own system, and each game counts once in every record.
+   Restarting, or sending `SHOW`'s sheet back unedited, loses no record and changes no ranking.
 5. A new final score restarts only the questions whose evidence it spoils, and those that are
    undecided, which have no evidence to keep. A team has one search at a time, so a score may also
    put one off for a more pressing question. The scoreboard is never left showing an answer that the
@@ -21,12 +19,20 @@
    A sheet with a version only replaces the very standings that `SHOW` gave with that version, and
    only a sheet without one replaces anything else.
 7. However many calls scoreboards open, they leave room for an official to connect.
+8. Verdicts, examples and `TABLE` use one ranking, and a tiebreak never lifts a team over one with
+   more points.
 
 ## Other rules
-- There's one table, with no divisions or wild cards, and a server holds one league. The teams with
-  the most points make the playoffs.
-- No tiebreak is assumed. A team is only through if it's in whoever wins the tiebreaks, and only
-  eliminated if it's out whoever wins them.
+- There's one table, with no divisions or wild cards, and a server holds one league. The teams that
+  rank highest make the playoffs.
+- Nothing is assumed beyond the league's own tiebreaks. A team is only through if it's in however
+  those that are still level are split, and only eliminated if it's out however they are.
+- A league with any tiebreak keeps all three records, including those that it doesn't rank by.
+- A count is written in digits alone, so `5.0` is `bad_points`. `MET` points are written as a team's
+  are, and may be negative. Neither is checked against the team's points.
+- If games could take a count out of range, the error gives the team's line. For a pair's points it
+  gives their `MET` line, or if they have none, the line of the team whose points those are.
+- Only a sheet with a `tiebreak` setting has room for `MET` lines before it's `too_long`.
 - A score is kept as its outcome, not its goals. Sending 4 1 after 3 2 is the same score again.
 - A level score is a tie, with or without `OT`.
 - The version goes up when a game gets its score and when a league is accepted, and at no other
