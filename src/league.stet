@@ -1,4 +1,5 @@
-// What the league supplies: its points system, its standings and the games that remain.
+// What the league supplies: its points system and tiebreaks, its standings and the games that
+// remain.
 import ./points { Awards, Points, Scoring }
 
 pub const max_teams = 64
@@ -10,7 +11,18 @@ fn is_name(text: Str) -> Bool {
   1 <= text.size <= 32 and text.bytes.all(c => c is 'a'..='z' | 'A'..='Z' | '0'..='9' | '-' | '_')
 }
 
-pub data Team { name: Name, points: Points }
+// What teams are ranked by. More is better.
+pub type Stat = points | head_to_head | regulation_wins | wins
+pub type Tiebreak = Stat where it is not :points
+
+pub type Count = Int where 0 <= it <= 1_000_000
+
+pub data Team { name: Name, points: Points, wins: Count = 0, regulation_wins: Count = 0 }
+  where regulation_wins <= wins
+
+// The points that two teams have taken from each other, which are already in their totals.
+pub data Meeting { first: Size, second: Size, to_first: Points, to_second: Points }
+  where first != second
 
 // `home` and `away` are positions in the league's list of teams.
 pub data Game { name: Name, home: Size, away: Size } where home != away
@@ -20,10 +32,13 @@ pub data League {
   spots: Size,  // how many teams make the playoffs
   teams: List<Team>,
   games: List<Game>,
+  tiebreaks: List<Tiebreak> = [],
+  meetings: List<Meeting> = [],
 }
   where 1 <= spots <= teams.size <= max_teams,
     games.size <= max_games,
-    every game in games { game.home < teams.size and game.away < teams.size }
+    every game in games { game.home < teams.size and game.away < teams.size },
+    every meeting in meetings { meeting.first < teams.size and meeting.second < teams.size }
 
 // Clients know teams and games by their names, and a game that was listed twice would count twice.
 pub spec fn League.has_distinct_names(self) -> Bool {

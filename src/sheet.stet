@@ -147,7 +147,7 @@ fn parse_hundredths(word: Str) -> Int {
 
 // Writes the season as it stands: each team's points so far, and the games that are still to play.
 pub fn write(season: Season, version: Int) -> Text {
-  League { scoring, spots, teams, games } = season.league
+  League { scoring, spots, teams, games, tiebreaks: _, meetings: _ } = season.league
   var sheet = "LEAGUE spots={spots} {write_scoring(scoring)} version={version}\n"
   for team, total in season.standings() {
     sheet.add("TEAM {teams[team].name} {points.text(total)}\n")
