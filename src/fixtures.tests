@@ -43,8 +43,28 @@ pub const systems: List<Text> = [
   "win=1 loss=1",
 ]
 
-// Two to seven teams within a few points of each other, with up to five games left.
-pub fn close_race(seed: Int) -> Season {
+// Every list of tiebreaks that a league can have.
+pub const tiebreak_orders: List<Text> = [
+  "wins",
+  "regulation_wins",
+  "head_to_head",
+  "wins,regulation_wins",
+  "wins,head_to_head",
+  "regulation_wins,wins",
+  "regulation_wins,head_to_head",
+  "head_to_head,wins",
+  "head_to_head,regulation_wins",
+  "wins,regulation_wins,head_to_head",
+  "wins,head_to_head,regulation_wins",
+  "regulation_wins,wins,head_to_head",
+  "regulation_wins,head_to_head,wins",
+  "head_to_head,wins,regulation_wins",
+  "head_to_head,regulation_wins,wins",
+]
+
+// Two to seven teams within a few points of each other, with up to five games left. With tiebreaks,
+// their other records are close too.
+pub fn close_race(seed: Int, has_tiebreaks: Bool = false) -> Season {
   var rng = random.new(seed)
   (teams, played, left) = (2 + rng.below(6), rng.below(3), rng.below(6))
   step = [50, 100, 100][rng.below(3)]
@@ -54,7 +74,19 @@ pub fn close_race(seed: Int) -> Season {
     lines.push("GAME g{game} t{home} t{(home + 1 + rng.below(teams - 1)) % teams}")
   }
 
-  settings = "spots={1 + rng.below(teams)} {systems[rng.below(systems.size)]}"
+  var settings = "spots={1 + rng.below(teams)} {systems[rng.below(systems.size)]}"
+  if has_tiebreaks {
+    settings.add(" tiebreak={tiebreak_orders[rng.below(tiebreak_orders.size)]}")
+    for team in 0..teams {
+      lines[team].add(" {2 + rng.below(2)} {1 + rng.below(2)}")
+      for other in 0..team {
+        if rng.below(2) == 0 {
+          lines.push("MET t{team} t{other} {rng.below(3)} {rng.below(3)}")
+        }
+      }
+    }
+  }
+
   var season = season_of(settings, lines.join("\n"))
   for _ in 0..played {
     (game, outcome) = next_score(season, edit rng)

@@ -45,6 +45,14 @@ pub spec fn League.has_distinct_names(self) -> Bool {
   @teams.all_distinct(team => team.name) and @games.all_distinct(game => game.name)
 }
 
+// A pair that was listed twice would have its points counted twice.
+pub spec fn League.has_distinct_pairs(self) -> Bool {
+  @meetings.all_distinct(meeting => meeting.pair())
+}
+
+// The two teams, in the league's order.
+pub fn Meeting.pair(self) -> (Size, Size) { (min(@first, @second), max(@first, @second)) }
+
 pub fn League.find_team(self, name: Str) -> Size? {
   claim if result is some(at) {
     at < @teams.size and @teams[at].name == name

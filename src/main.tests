@@ -765,6 +765,86 @@ test "whatever scoreboards do, an ASK is refused just if no place is free, and a
   })
 }
 
+// ## Tiebreaks
+
+// Supplies the town's league with tiebreaks and records, and plays all of its games but g1.
+fn send_league_a(tiebreaks: Str, meeting: Str = "") {
+  text = town
+    .replace("ot_loss=1", "ot_loss=1 tiebreak={tiebreaks}")
+    .replace("bears 30", "bears 30 15 12")
+    .replace("otters 20", "otters 20 9 6")
+    .replace("hawks 19", "hawks 19 8 6")
+    .replace("wolves 10", "wolves 10 4 3\n{meeting}".trim_end())
+  expect send("official", "{text}\nFINAL g2 3 2 OT\nFINAL g3 1 4") == "OK\nOK\nOK"
+}
+
+test "each game counts once in every record, through a resend, a crash and a sheet sent back" {
+  with_server(() => {
+    send_league_a("head_to_head", "MET hawks otters 2 3")
+    expect send("official", "FINAL g3 1 4") == "OK"
+    kill()
+    start([])
+    sign_in("later")
+    shown = send("later", "SHOW")
+    expect shown == """
+      LEAGUE spots=2 win=2 loss=0 ot_win=2 ot_loss=1 tiebreak=head_to_head version={version_of(shown)}
+      TEAM bears 32 16 12
+      TEAM otters 21 9 6
+      TEAM hawks 19 8 6
+      TEAM wolves 12 5 4
+      MET bears otters 2 1
+      MET otters hawks 3 2
+      MET hawks wolves 0 2
+      GAME g1 otters hawks
+      END
+      """
+
+    expect send("later", shown) == "OK"
+    again = send("later", "SHOW")
+    expect again == shown.replace("={version_of(shown)}", "={version_of(again)}")
+  })
+}
+
+// If c wins, it's level with a and b.
+const three_way = """
+  LEAGUE spots=1 win=2 tiebreak=head_to_head
+  TEAM a 20
+  TEAM b 20
+  TEAM c 18
+  TEAM d 0
+  MET a b 4 2
+  MET a c 0 4
+  MET b c 4 0
+  GAME g1 c d
+  END
+  """
+
+test "a mistake in a sheet's tiebreaks or records is told why, and where it is" {
+  with_server(() => {
+    for (right, wrong, reply) in [
+      ("=head_to_head", "=goals", "ERR bad_request line=1"),
+      ("=head_to_head", "=", "ERR bad_request line=1"),
+      ("=head_to_head", "=wins,wins", "ERR duplicate line=1"),
+      ("TEAM a 20", "TEAM a 20 5", "ERR bad_request line=2"),
+      ("TEAM a 20", "TEAM a 20 5 6", "ERR bad_points line=2"),
+      ("TEAM a 20", "TEAM a 20 1.5 0", "ERR bad_points line=2"),
+      ("MET a c 0 4", "MET b a 0 4", "ERR duplicate line=7"),
+      ("MET a b 4 2", "MET a a 4 2", "ERR same_team line=6"),
+      (" tiebreak=head_to_head", "", "ERR bad_request line=6"),
+    ] {
+      expect send("official", three_way.replace(right, wrong)) == reply
+    }
+  })
+}
+
+test "a sheet with tiebreaks has room for a line for every pair, and then it's too long" {
+  with_server(() => {
+    longest = "LEAGUE spots=1 win=2 tiebreak=wins\n" + "TEAM a 0\n".repeat(6_081)
+    expect send("official", "{longest}END") == "ERR duplicate line=3"
+    expect send("official", "{longest}TEAM a 0\nEND") == "ERR too_long"
+  })
+}
+
 // ## The whole server against the plain model
 
 type Event = score | repeated_score | contradicted_score | power_cut

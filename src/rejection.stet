@@ -5,12 +5,12 @@ pub type Rejection =
   | denied       // The token is wrong, or the command needs one and none was given.
   | try_later    // There have been too many wrong tokens.
   | bad_name
-  | bad_points   // They're malformed, have over two decimal places, or could go out of range.
+  | bad_points   // Points or wins are malformed, or could go out of range.
   | bad_scoring  // Some result is worth more than a better one.
   | bad_spots    // There are no playoff spots, or more spots than teams.
-  | duplicate    // A setting, a team or a game is given twice.
+  | duplicate    // A setting, a tiebreak, a team, a pair or a game is given twice.
   | unknown_team
-  | same_team  // A team would play itself.
+  | same_team  // A team would play itself, or has met itself.
   | too_many_teams
   | too_many_games
   | no_league  // No league has been supplied yet.

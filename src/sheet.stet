@@ -1,10 +1,18 @@
-// A league as text. A sheet is a LEAGUE line, and then a line for each team and for each game.
-import ./league { Game, League, Name, Team, max_games, max_teams }
+// A league as text. A sheet is a LEAGUE line, and then a line for each team and for each game. A
+// league with tiebreaks may also have one for each pair of teams.
+import ./league { Count, Game, League, Meeting, Name, Stat, Team, Tiebreak, max_games, max_teams }
 import ./points { Award, Points, Scoring }
+import ./records
 import ./rejection { Rejection }
 import ./season { Season }
 
-pub const max_lines = 1 + max_teams + max_games
+const max_pairs = max_teams * (max_teams - 1) / 2
+
+// How many lines may follow this heading.
+pub fn max_lines(heading: Str) -> Int {
+  has_tiebreaks = heading.words().any(word => word.starts_with("tiebreak="))
+  1 + max_teams + max_games + if has_tiebreaks { max_pairs } else { 0 }
+}
 
 // Lines count from 1.
 pub data BadLine { number: Int, reason: Rejection }
@@ -13,33 +21,47 @@ pub data BadLine { number: Int, reason: Rejection }
 // since a number that's too large for an Int is still a version, though never the current one.
 pub data Sheet { league: League, version: Text? = none }
 
-type Setting = spots | win | loss | ot_win | ot_loss | tie | version
+type Setting = spots | win | loss | ot_win | ot_loss | tie | tiebreak | version
 
 pub fn parse(heading: Str, lines: [Text]) -> Sheet fails BadLine {
-  // **Sheets.** No team or game is listed twice, and no line is left out.
-  claim if succeeds { result.league.has_distinct_names() }
+  // **Sheets.** No team, pair or game is listed twice, and no line is left out.
   claim if succeeds {
-    result.league.teams.size + result.league.games.size == lines.size
+    result.league.has_distinct_names() and result.league.has_distinct_pairs()
+  }
+
+  claim if succeeds {
+    result.league.teams.size + result.league.meetings.size + result.league.games.size == lines.size
   }
 
   claim if succeeds { keeps_version(heading, result.version) }
 
-  (scoring, spots, version) = parse_heading(heading) catch reason {
+  (scoring, spots, version, tiebreaks) = parse_heading(heading) catch reason {
     fail BadLine { number: 1, reason }
   }
 
   var teams = List<Team>(), games = List<Game>(), game_names = Set<Text>()
-  var team_lines = List<Int>()
+  var meetings = List<Meeting>(), team_lines = List<Int>(), pair_lines = Map<(Size, Size), Int>()
   for at, line in lines {
     invariant teams.all_distinct(team => team.name) and games.all_distinct(game => game.name)
     invariant every game in games { game_names.has(game.name) }
-    invariant teams.size + games.size == at
+    invariant meetings.all_distinct(meeting => meeting.pair())
+    invariant every meeting in meetings { pair_lines.has(meeting.pair()) }
+    invariant teams.size + meetings.size + games.size == at
 
     {
       match line.words().list() {
         ["TEAM", name, total] => {
-          teams.push(parse_team(teams, name, total))
+          teams.push(parse_team(teams, name, total, "0", "0"))
           team_lines.push(at + 2)
+        }
+        ["TEAM", name, total, wins, regulation_wins] if not tiebreaks.is_empty() => {
+          teams.push(parse_team(teams, name, total, wins, regulation_wins))
+          team_lines.push(at + 2)
+        }
+        ["MET", first, second, to_first, to_second] if not tiebreaks.is_empty() => {
+          meeting = parse_meeting(teams, first, second, to_first, to_second)
+          if pair_lines.put(meeting.pair(), at + 2) is not none { fail Rejection.duplicate }
+          meetings.push(meeting)
         }
         ["GAME", name, home, away] => {
           if games.size == max_games { fail Rejection.too_many_games }
@@ -54,9 +76,13 @@ pub fn parse(heading: Str, lines: [Text]) -> Sheet fails BadLine {
   }
 
   if not 1 <= spots <= teams.size { fail BadLine { number: 1, reason: :bad_spots } }
-  league = League { scoring, spots, teams, games }
+  league = League { scoring, spots, teams, games, tiebreaks, meetings }
   if find_out_of_range(Season(league)) is some(team) {
     fail BadLine { number: team_lines[team], reason: :bad_points }
+  }
+
+  if find_record_out_of_range(Season(league), team_lines, pair_lines) is some(number) {
+    fail BadLine { number, reason: :bad_points }
   }
 
   Sheet { league, version }
@@ -80,8 +106,37 @@ fn find_out_of_range(season: Season) -> Size? {
     else season.standings(unplayed: scoring.loss).find_where(total => Points.of(total) is none)
 }
 
-// Returns the points system, the number of playoff spots, and any version.
-fn parse_heading(heading: Str) -> (Scoring, Int, Text?) {
+// The same for wins and head-to-head points, which only a league with tiebreaks shows. Returns the
+// first line that's at fault. Regulation wins need no test, since they never outnumber wins.
+fn find_record_out_of_range(
+  season: Season,
+  team_lines: [Int],
+  pair_lines: Map<(Size, Size), Int>,
+) -> Int? {
+  league = season.league
+  if league.tiebreaks.is_empty() { return none }
+
+  var faults = List<Int>()
+  for team, wins in records.figures(league, season.finals, :wins, unplayed: 1) {
+    if Count.of(wins) is none { faults.push(team_lines[team]) }
+  }
+
+  for unplayed in [league.scoring.win, league.scoring.loss] {
+    for opponent, taken in records.taken_from_each(league, season.finals, unplayed) {
+      for team, total in taken {
+        if Points.of(total) is not none { continue }
+        faults.push(
+          pair_lines.get((min(team, opponent), max(team, opponent))) else team_lines[team]
+        )
+      }
+    }
+  }
+
+  faults.min()
+}
+
+// Returns the points system, the number of playoff spots, any version, and the tiebreaks.
+fn parse_heading(heading: Str) -> (Scoring, Int, Text?, List<Tiebreak>) {
   claim if succeeds { keeps_version(heading, result.2) }
 
   var settings = Map<Setting, Text>()
@@ -98,7 +153,25 @@ fn parse_heading(heading: Str) -> (Scoring, Int, Text?) {
   spots = settings.get(:spots) else fail Rejection.bad_request
   version = settings.get(:version)
   if version is some(word) and not is_digits(word) { fail Rejection.bad_request }
-  (parse_scoring(settings), spots.parse_digits(10) else fail Rejection.bad_spots, version)
+  tiebreaks = if settings.get(:tiebreak) is some(names) { parse_tiebreaks(names) } else { [] }
+  (
+    parse_scoring(settings),
+    spots.parse_digits(10) else fail Rejection.bad_spots,
+    version,
+    tiebreaks,
+  )
+}
+
+fn parse_tiebreaks(names: Str) -> List<Tiebreak> {
+  var tiebreaks = List<Tiebreak>()
+  for name in names.split(',') {
+    stat = Stat.from_name(name) else fail Rejection.bad_request
+    tiebreak = Tiebreak.of(stat) else fail Rejection.bad_request
+    if tiebreaks.has(tiebreak) { fail Rejection.duplicate }
+    tiebreaks.push(tiebreak)
+  }
+
+  tiebreaks
 }
 
 fn is_digits(word: Str) -> Bool { not word.is_empty() and word.bytes.all(c => c.is_digit()) }
@@ -123,20 +196,39 @@ fn award_for(settings: Map<Setting, Text>, setting: Setting) -> Award? {
   award
 }
 
-fn parse_team(earlier: [Team], name: Str, total: Str) -> Team {
+fn parse_team(earlier: [Team], word: Str, total: Str, won: Str, won_in_regulation: Str) -> Team {
   if earlier.size == max_teams { fail Rejection.too_many_teams }
-  if earlier.any(team => team.name == name) { fail Rejection.duplicate }
-  Team {
-    name: parse_name(name),
-    points: Points.of(parse_hundredths(total)) else fail Rejection.bad_points,
-  }
+  if earlier.any(team => team.name == word) { fail Rejection.duplicate }
+  name = parse_name(word)
+  (wins, regulation_wins) = (parse_count(won), parse_count(won_in_regulation))
+  if regulation_wins > wins { fail Rejection.bad_points }
+  Team { name, points: parse_points(total), wins, regulation_wins }
+}
+
+fn parse_meeting(teams: [Team], one: Str, other: Str, to_first: Str, to_second: Str) -> Meeting {
+  (first, second) = parse_opponents(teams, one, other)
+  Meeting { first, second, to_first: parse_points(to_first), to_second: parse_points(to_second) }
 }
 
 fn parse_game(teams: [Team], name: Str, home_name: Str, away_name: Str) -> Game {
-  home = teams.find_where(team => team.name == home_name) else fail Rejection.unknown_team
-  away = teams.find_where(team => team.name == away_name) else fail Rejection.unknown_team
-  if home == away { fail Rejection.same_team }
+  (home, away) = parse_opponents(teams, home_name, away_name)
   Game { name: parse_name(name), home, away }
+}
+
+fn parse_opponents(teams: [Team], one: Str, other: Str) -> (Size, Size) {
+  first = teams.find_where(team => team.name == one) else fail Rejection.unknown_team
+  second = teams.find_where(team => team.name == other) else fail Rejection.unknown_team
+  if first == second { fail Rejection.same_team }
+  (first, second)
+}
+
+fn parse_points(word: Str) -> Points {
+  Points.of(parse_hundredths(word)) else fail Rejection.bad_points
+}
+
+fn parse_count(word: Str) -> Count {
+  count = word.parse_digits(10) else fail Rejection.bad_points
+  Count.of(count) else fail Rejection.bad_points
 }
 
 fn parse_name(word: Str) -> Name { Name.of(word) else fail Rejection.bad_name }
@@ -145,12 +237,18 @@ fn parse_hundredths(word: Str) -> Int {
   points.read_hundredths(word) else fail Rejection.bad_points
 }
 
-// Writes the season as it stands: each team's points so far, and the games that are still to play.
+// Writes the season as it stands: each team's record so far, and the games that are still to play.
 pub fn write(season: Season, version: Int) -> Text {
-  League { scoring, spots, teams, games, tiebreaks: _, meetings: _ } = season.league
-  var sheet = "LEAGUE spots={spots} {write_scoring(scoring)} version={version}\n"
-  for team, total in season.standings() {
-    sheet.add("TEAM {teams[team].name} {points.text(total)}\n")
+  League { scoring, spots, teams, games, tiebreaks, meetings: _ } = season.league
+  var sheet = "LEAGUE spots={spots} {write_scoring(scoring)}"
+  if tiebreaks.is_empty() {
+    sheet.add(" version={version}\n")
+    for team, total in season.standings() {
+      sheet.add("TEAM {teams[team].name} {points.text(total)}\n")
+    }
+  } else {
+    sheet.add(" tiebreak={tiebreaks.map(tiebreak => tiebreak.name).join(",")} version={version}\n")
+    sheet.add(write_records(season))
   }
 
   for at, game in games {
@@ -160,6 +258,28 @@ pub fn write(season: Season, version: Int) -> Text {
   }
 
   sheet + "END"
+}
+
+fn write_records(season: Season) -> Text {
+  teams = season.league.teams
+  wins = records.figures(season.league, season.finals, :wins)
+  regulation_wins = records.figures(season.league, season.finals, :regulation_wins)
+  var text = ""
+  for team, total in season.standings() {
+    text.add("TEAM {teams[team].name} {points.text(total)} {wins[team]} {regulation_wins[team]}\n")
+  }
+
+  taken = records.taken_from_each(season.league, season.finals)
+  for first in 0..teams.size {
+    for second in first + 1..teams.size {
+      (to_first, to_second) = (taken[second][first], taken[first][second])
+      if to_first == 0 and to_second == 0 { continue }
+      text.add("MET {teams[first].name} {teams[second].name}")
+      text.add(" {points.text(to_first)} {points.text(to_second)}\n")
+    }
+  }
+
+  text
 }
 
 fn write_scoring(scoring: Scoring) -> Text {

@@ -160,3 +160,96 @@ test "a league is accepted just if, whatever the scores, its sheet can always be
     expect read_back(season) is some(again) and Season(again).standings() == season.standings()
   }
 }
+
+// ## Tiebreaks
+
+const tiebreak_heading = "LEAGUE spots=1 win=2 loss=-1 tiebreak=wins,head_to_head"
+
+test "a sheet with tiebreaks gives them in order, and each team's record" {
+  lines: List<Text> = ["TEAM a 9 5 4", "TEAM b 3", "GAME g1 a b", "MET b a -1 2.5", "TEAM c 0"]
+  League { teams, tiebreaks, meetings, .. } = parse(tiebreak_heading, lines).league
+  expect tiebreaks == [:wins, :head_to_head]
+  expect teams.map(team => (Int(team.wins), Int(team.regulation_wins))) == [(5, 4), (0, 0), (0, 0)]
+  expect meetings == [Meeting { first: 1, second: 0, to_first: -100, to_second: 250 }]
+}
+
+test "a bad list of tiebreaks is told why" {
+  cases: List<(Text, Rejection)> = [
+    ("", :bad_request),
+    ("goals", :bad_request),
+    ("points", :bad_request),
+    ("wins,", :bad_request),
+    (",wins", :bad_request),
+    ("wins,wins", :duplicate),
+    ("wins,head_to_head,wins", :duplicate),
+    ("wins tiebreak=head_to_head", :duplicate),
+  ]
+  (names, reason) = cases[each(0..cases.size)]
+  expect parse("{heading} tiebreak={names}", ["TEAM otters 0"]) fails BadLine { number: 1, reason }
+}
+
+test "a bad record is told why, and where it is" {
+  cases: List<(Text, Rejection)> = [
+    ("TEAM d 20 5", :bad_request),
+    ("TEAM d 20 5 4 3", :bad_request),
+    ("TEAM d 20 5 6", :bad_points),
+    ("TEAM d 20 1.5 0", :bad_points),
+    ("TEAM d 20 5 -1", :bad_points),
+    ("TEAM d 20 1000001 0", :bad_points),
+    ("MET a c 1", :bad_request),
+    ("MET a b 1 1", :duplicate),
+    ("MET b a 0 0", :duplicate),
+    ("MET a d 1 1", :unknown_team),
+    ("MET a a 1 1", :same_team),
+    ("MET a c 1 0.001", :bad_points),
+    ("MET a c -1000000.01 0", :bad_points),
+  ]
+  (line, reason) = cases[each(0..cases.size)]
+  lines: List<Text> = ["TEAM a 0", "TEAM b 0", "TEAM c 0", "MET a b 0 0", line]
+  expect parse(tiebreak_heading, lines) fails BadLine { number: 6, reason }
+}
+
+test "without tiebreaks, a sheet can't give wins or meetings" {
+  lines: List<Text> = ["TEAM a 0", "TEAM b 0", each("TEAM c 0 0 0", "MET a b 0 0")]
+  expect parse(heading, lines) fails BadLine { number: 4, reason: :bad_request }
+}
+
+test "wins and meetings have to stay within their limits, however the games go" {
+  (at_limit, past_it) = each(
+    ("TEAM c 0 999999 0", "TEAM c 0 1000000 0"),
+    ("MET b a 0 999998", "MET b a 0 999998.01"),
+    ("MET a b 0 -999999", "MET a b 0 -999999.01"),
+  )
+  before: List<Text> = ["TEAM idle 0 1000000 1000000", "TEAM a 0", "TEAM b 0"]
+  after: List<Text> = [if at_limit.starts_with("TEAM") { "GAME g1 a c" } else { "GAME g1 a b" }]
+  expect parse(tiebreak_heading, before + [at_limit] + after) succeeds
+  expect parse(tiebreak_heading, before + [past_it] + after) fails BadLine {
+    number: 5,
+    reason: :bad_points,
+  }
+}
+
+test "so does a pair that has no MET line, but only in a league with tiebreaks" {
+  teams: List<Text> = ["TEAM a -5000", "TEAM b -5000"]
+  lines = teams + List.filled_by(1_001, i => "GAME g{i} b a")
+  expect parse("LEAGUE spots=1 win=1000", lines) succeeds
+  expect parse("LEAGUE spots=1 win=1000 tiebreak=wins", lines[..1_002]) succeeds
+  expect parse("LEAGUE spots=1 win=1000 tiebreak=wins", lines) fails BadLine {
+    number: 2,
+    reason: :bad_points,
+  }
+}
+
+test "a season that's shown and sent back has the same tiebreaks and records" (seed: Int) {
+  season = fixtures.close_race(seed, has_tiebreaks: true)
+  again = Season(read_back(season) else panic("the sheet is refused"))
+  expect again.league.tiebreaks == season.league.tiebreaks
+  expect write(again, 1) == write(season, 1)
+  for stat in Stat.all {
+    for opponent in 0..season.league.teams.size {
+      among = List.filled_by(season.league.teams.size, team => team == opponent)
+      expect records.figures(again.league, again.finals, stat, among)
+        == records.figures(season.league, season.finals, stat, among)
+    }
+  }
+}

@@ -156,7 +156,7 @@ fn Session.respond(
     }
     ["LEAGUE", ..] => {
       official = @signed_in()
-      official.set_league(sheet.parse(line, read_until_end(edit connection)))
+      official.set_league(sheet.parse(line, read_until_end(edit connection, sheet.max_lines(line))))
       "OK"
     }
     ["FINAL", game, ..] => {
@@ -206,12 +206,12 @@ fn parse_score(words: [Str]) -> Outcome {
 fn parse_goals(word: Str) -> Int { word.parse_digits(10) else fail Rejection.bad_request }
 
 // Reads the rest of a sheet.
-fn read_until_end(edit connection: listener.Connection) -> List<Text> {
+fn read_until_end(edit connection: listener.Connection, max_lines: Int) -> List<Text> {
   var lines = List<Text>()
   loop {
     line = connection.read_line(max_line_size).utf8_lossy()
     if line.trim() == "END" { return lines }
-    if lines.size == sheet.max_lines { fail listener.EndReason.too_long }
+    if lines.size == max_lines { fail listener.EndReason.too_long }
     lines.push(line)
   }
 }
