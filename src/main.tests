@@ -117,7 +117,7 @@ fn replies_to_stranger(name: Str) -> List<Text> {
     "ann",
   ]
   requests = near_misses.map(guess => "AUTH {guess}")
-    + ["AUTH", "SHOW", ask_all, "FINAL g1 3 2", town, "HELP"]
+    + ["AUTH", "SHOW", "TABLE", ask_all, "FINAL g1 3 2", town, "HELP"]
   List.filled_by(requests.size, at => send("{name}-{at}", requests[at]))
 }
 
@@ -802,6 +802,41 @@ test "each game counts once in every record, through a resend, a crash and a she
     expect send("later", shown) == "OK"
     again = send("later", "SHOW")
     expect again == shown.replace("={version_of(shown)}", "={version_of(again)}")
+    expect send("later", "FINAL g1 1 2") == "OK"
+    expect send("fan", "TABLE").lines()[2] == "ROW 3 otters 21 by=head_to_head"
+  })
+}
+
+test "anyone may ask for the table, where teams that are still level share a rank" {
+  with_server(() => {
+    expect send("fan", "TABLE\nTABLE now") == "ERR no_league\nERR bad_request"
+    if each(true, false) {
+      send_league_a("wins")
+    } else {
+      expect send("official", "{town}\nFINAL g2 3 2 OT\nFINAL g3 1 4") == "OK\nOK\nOK"
+    }
+
+    expect send("official", "FINAL g1 1 2") == "OK"
+    expect send("fan", "TABLE")
+      == "ROW 1 bears 32\nROW 2 otters 21\nROW 2 hawks 21\nROW 4 wolves 12\nEND"
+  })
+}
+
+const all_level = """
+  LEAGUE spots=2 win=2 ot_loss=1 tiebreak=head_to_head,wins
+  TEAM c 20 8 8
+  TEAM b 20 9 9
+  TEAM a 20 7 7
+  MET a b 2 2
+  MET a c 4 0
+  MET b c 1 3
+  END
+  """
+
+test "head to head isn't applied again to the teams that it leaves level" {
+  with_server(() => {
+    expect send("official", all_level) == "OK"
+    expect send("fan", "TABLE") == "ROW 1 a 20\nROW 2 b 20 by=head_to_head\nROW 3 c 20 by=wins\nEND"
   })
 }
 

@@ -1,5 +1,6 @@
-// A slow, plain model that plays out every way that a season can end. It's written from SPEC.md and
-// NOTES.md, and calls none of the code that it checks.
+// A slow, plain model that plays out every way that a season can end. It's written from SPEC.md,
+// README.md and NOTES.md, and calls none of the code that it checks.
+import ./league { League, Stat }
 import ./points { Outcome, Scoring }
 import ./questions { Goal, Question }
 import ./season { Season }
@@ -55,6 +56,68 @@ fn reached(season: Season, results: [Outcome]) -> List<Question> {
   }
 
   found
+}
+
+// Teams that are level, and any tiebreak that put them below the tier above.
+pub data Tier { teams: List<Size>, split_by: Stat? }
+
+// Ranks the teams on the games that have an outcome, best first.
+pub fn tiers(league: League, finals: [Outcome?]) -> List<Tier> {
+  lines = scoresheet(league, finals)
+  everyone = Tier { teams: List.filled_by(lines.size, team => Size(team)), split_by: none }
+  var found = split(everyone, none, team => lines[team].points)
+  for tiebreak in league.tiebreaks {
+    found = found.flat_map(tier => {
+      split(tier, tiebreak, team => match tiebreak.name {
+        "wins" => lines[team].wins
+        "regulation_wins" => lines[team].regulation_wins
+        else => tier.teams.sum(other => lines[team].taken_from[other])
+      })
+    })
+  }
+
+  found
+}
+
+fn split(tier: Tier, tiebreak: Stat?, key: fn(Size) -> Int) -> List<Tier> {
+  if tier.teams.size == 1 { return [tier] }
+  var values = tier.teams.map(team => key(team)).sorted().reversed()
+  values.dedup()
+  values.map(value => Tier {
+    teams: tier.teams.filter(team => key(team) == value),
+    split_by: if value == values[0] { tier.split_by } else { tiebreak },
+  })
+}
+
+data Line { points: Int, wins: Int, regulation_wins: Int, taken_from: List<Int> }
+
+fn scoresheet(league: League, finals: [Outcome?]) -> List<Line> {
+  var lines = league.teams.map(team => Line {
+    points: team.points,
+    wins: team.wins,
+    regulation_wins: team.regulation_wins,
+    taken_from: List.filled(league.teams.size, 0),
+  })
+
+  for meeting in league.meetings {
+    lines[meeting.first].taken_from[meeting.second] = meeting.to_first
+    lines[meeting.second].taken_from[meeting.first] = meeting.to_second
+  }
+
+  for at, game in league.games {
+    outcome = finals[at] else continue
+    (home, away) = points_from(league.scoring, outcome)
+    lines[game.home].points += home
+    lines[game.away].points += away
+    lines[game.home].taken_from[game.away] += home
+    lines[game.away].taken_from[game.home] += away
+    if outcome == :tie { continue }
+    winner = if outcome.name.starts_with("home") { game.home } else { game.away }
+    lines[winner].wins += 1
+    if not outcome.name.ends_with("_ot") { lines[winner].regulation_wins += 1 }
+  }
+
+  lines
 }
 
 fn points_from(scoring: Scoring, outcome: Outcome) -> (Int, Int) {

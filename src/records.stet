@@ -164,6 +164,21 @@ pub fn taken_from_each(league: League, finals: [Outcome?], unplayed: Award = 0) 
   })
 }
 
+pub proof fn only_head_to_head_has_opponents(
+  league: League,
+  finals: [Outcome?],
+  stat: Stat,
+  among: [Bool],
+  others: [Bool],
+  team: Int,
+  unplayed: Award,
+) {
+  claim if stat is not :head_to_head {
+    figure(league, finals, stat, among, team, unplayed)
+      == figure(league, finals, stat, others, team, unplayed)
+  }
+}
+
 // **Wins.** A score is a win for whoever has more goals, and one in regulation unless it has OT.
 pub proof fn each_win_is_counted(
   scoring: Scoring,

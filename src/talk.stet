@@ -10,6 +10,7 @@ import ./points { Outcome }
 import ./rejection { Rejection }
 import ./sheet { BadLine }
 import ./state { Snapshot, State, database }
+import ./table_rows
 
 const max_line_size = 256
 const idle_timeout = 5m  // for a connection with no open calls
@@ -168,12 +169,13 @@ fn Session.respond(
       standings = database.state()
       sheet.write(standings.snapshot().board.season, standings.version)
     }
+    ["TABLE"] => table_rows.write(database.state().snapshot().board.season)
     ["ASK", team] => @calls.open(database.state().snapshot(), team)
     ["DROP", team] => {
       @calls.close(team)
       "OK"
     }
-    ["AUTH" | "FINAL" | "SHOW" | "ASK" | "DROP", ..] => fail Rejection.bad_request
+    ["AUTH" | "FINAL" | "SHOW" | "TABLE" | "ASK" | "DROP", ..] => fail Rejection.bad_request
     else => fail Rejection.unknown_command
   }
 }
