@@ -25,8 +25,11 @@ test "a score that's sent again changes nothing" {
   expect after(Board(fixtures.town()), 0, :home).after_final(0, :home) is none
 }
 
-test "as a season is played out, no answer is wrong, and in the end none is open" (seed: Int) {
-  var board = Board(fixtures.close_race(seed)), rng = random.new(seed)
+test "as a season is played out, no answer is wrong, and in the end none is open" (
+  seed: Int,
+  has_tiebreaks: Bool,
+) {
+  var board = Board(fixtures.close_race(seed, has_tiebreaks)), rng = random.new(seed)
   loop {
     reachable = model.reachable(board.season)
     is_over = not board.season.finals.has(none)

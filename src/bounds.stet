@@ -1,9 +1,8 @@
-// The quick ways to answer a question, which take one pass over the games.
+// The quick ways to answer a question, which take a few passes over the games.
+import ./on_points { final_points, final_table, is_at_goal, reaches_goal }
 import ./points { Award, Outcome }
-import ./questions {
-  Question, Results, can_end_with, check_example, final_points, final_table, is_at_goal, is_example,
-  is_impossible, reaches_goal,
-}
+import ./prospects
+import ./questions { Question, Results, can_end_with, check_example, is_example, is_impossible }
 import ./season { Season }
 
 // The table if the team wins all of its games and its rivals all lose theirs. For `:miss`, it's the
@@ -41,11 +40,27 @@ pub fn rules_out(season: Season, question: Question) -> Bool {
   require question.team < season.league.teams.size
   claim if result { is_impossible(season, question) }
 
+  league = season.league
+  if rules_out_on_points(season, on_points.needed_for(season, question)) { return true }
+  not league.tiebreaks.is_empty()
+    and prospects.rule_out(
+      prospects.of(league, season.finals, question.team),
+      league.spots,
+      question,
+    )
+}
+
+fn rules_out_on_points(season: Season, question: Question) -> Bool {
+  require question.team < season.league.teams.size
+  claim if result { on_points.is_impossible(season, question) }
+
   table = best_case(season, question)
   prove every results: Results {
-    if is_example(season, question, results) { is_at_goal(table, season.league.spots, question) }
+    if on_points.is_example(season, question, results) {
+      is_at_goal(table, season.league.spots, question)
+    }
   } by {
-    if is_example(season, question, results) {
+    if on_points.is_example(season, question, results) {
       ending = final_table(season.league, results)
       prove every team in 0..table.size {
         if wants_more(question, team) {

@@ -23,8 +23,8 @@ test "the obvious results have the team win its own games, or lose them" {
   expect obvious_example(season, Question { team: 1, goal: :miss }) == [:away, :home, :away]
 }
 
-test "the quick answers agree with playing out every ending" (seed: Int) {
-  season = fixtures.close_race(seed)
+test "the quick answers agree with playing out every ending" (seed: Int, has_tiebreaks: Bool) {
+  season = fixtures.close_race(seed, has_tiebreaks)
   reachable = model.reachable(season)
   for question in model.all_questions(season) {
     if rules_out(season, question) { expect not reachable.has(question) }

@@ -807,6 +807,56 @@ test "each game counts once in every record, through a resend, a crash and a she
   })
 }
 
+test "a team that can only draw level on points is alive if it would win the tiebreak" {
+  with_server(() => {
+    send_league_a("regulation_wins,wins")
+    expect send("scoreboard", "ASK hawks\nASK otters") == """
+      CALL hawks alive through=g1:away miss=g1:home
+      CALL otters alive through=g1:home miss=g1:away
+      """
+
+    expect send("official", "FINAL g1 1 2") == "OK"
+    expect receive("scoreboard")
+      == "CALL hawks clinched by=bounds through=\nCALL otters eliminated by=bounds"
+    expect send("fan", "TABLE")
+      == "ROW 1 bears 32\nROW 2 hawks 21\nROW 3 otters 21 by=regulation_wins\nROW 4 wolves 12\nEND"
+  })
+}
+
+test "a team that would still be level after the league's tiebreaks is told tiebreak" {
+  with_server(() => {
+    send_league_a("wins")
+    expect send("fan", "ASK hawks") == "CALL hawks tiebreak by=bounds level=g1:away"
+  })
+}
+
+test "head to head counts the game that's still to play" {
+  with_server(() => {
+    send_league_a("head_to_head", "MET otters hawks 4 1")
+    expect final_word("first", "hawks") == "CALL hawks eliminated by=search"
+    expect final_word("second", "otters") == "CALL otters clinched by=search through=g1:home"
+
+    send_league_a("head_to_head", "MET hawks otters 2 3")
+    expect final_word("third", "hawks") == "CALL hawks alive through=g1:away miss=g1:home"
+  })
+}
+
+test "a win in overtime doesn't bring the regulation win that a team needed" {
+  with_server(() => {
+    teams = "TEAM a 10 5 4\nTEAM b 8 4 4\nTEAM c 0"
+    expect send(
+      "official",
+      "LEAGUE spots=1 win=2 tiebreak=regulation_wins\n{teams}\nGAME g1 b c\nEND",
+    ) == "OK"
+    expect final_word("for-b", "b") == "CALL b alive through=g1:home miss=g1:away"
+    _ = final_word("for-a", "a")
+
+    expect send("official", "FINAL g1 3 2 OT") == "OK"
+    expect receive("for-a") == "CALL a tiebreak by=bounds level="
+    expect receive("for-b") == "CALL b tiebreak by=bounds level="
+  })
+}
+
 test "anyone may ask for the table, where teams that are still level share a rank" {
   with_server(() => {
     expect send("fan", "TABLE\nTABLE now") == "ERR no_league\nERR bad_request"
@@ -837,6 +887,14 @@ test "head to head isn't applied again to the teams that it leaves level" {
   with_server(() => {
     expect send("official", all_level) == "OK"
     expect send("fan", "TABLE") == "ROW 1 a 20\nROW 2 b 20 by=head_to_head\nROW 3 c 20 by=wins\nEND"
+    expect send("fan", "ASK a\nASK b\nASK c") == """
+      CALL a clinched by=bounds through=
+      CALL b clinched by=bounds through=
+      CALL c eliminated by=bounds
+      """
+
+    expect send("official", all_level.replace("head_to_head,wins", "wins,head_to_head")) == "OK"
+    expect send("official", "ASK a") == "CALL a eliminated by=bounds"
   })
 }
 
@@ -853,6 +911,20 @@ const three_way = """
   GAME g1 c d
   END
   """
+
+test "a game between two other teams can decide which teams head to head is among" {
+  with_server(() => {
+    expect send("official", three_way) == "OK"
+    expect final_word("for-a", "a") == "CALL a alive through=g1:away miss=g1:home"
+    expect final_word("for-b", "b") == "CALL b alive through=g1:home miss=g1:away"
+    expect final_word("for-c", "c") == "CALL c eliminated by=search"
+
+    expect send("official", "FINAL g1 3 1") == "OK"
+    expect receive("for-a") == "CALL a eliminated by=bounds"
+    expect receive("for-b") == "CALL b clinched by=bounds through="
+    expect receive("for-c") == ""
+  })
+}
 
 test "a mistake in a sheet's tiebreaks or records is told why, and where it is" {
   with_server(() => {
@@ -902,11 +974,12 @@ fn open_every_call(season: Season) -> Scoreboard {
 
 test "a scoreboard always shows the right verdicts, and only hears of those that a score spoils" (
   seed: Int,
+  has_tiebreaks: Bool,
   events: Events,
 ) {
   set_time_limit(120s)
   with_server(() => {
-    var season = fixtures.close_race(seed), rng = random.new(seed)
+    var season = fixtures.close_race(seed, has_tiebreaks), rng = random.new(seed)
     expect send("official", sheet.write(season, 0)) == "OK"
     var board = open_every_call(season)
     for event in events {

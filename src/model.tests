@@ -36,23 +36,18 @@ pub fn shows(season: Season, question: Question, results: [Outcome]) -> Bool {
   reached(season, results).has(question)
 }
 
-// Ranks the teams, and sees which places each could take once the ties are broken.
+// Ranks the teams, and sees which places each could take once those that are level are split.
 fn reached(season: Season, results: [Outcome]) -> List<Question> {
-  league = season.league
-  var totals = league.teams.map(team => Int(team.points))
-  for at, game in league.games {
-    (home, away) = points_from(league.scoring, results[at])
-    totals[game.home] += home
-    totals[game.away] += away
-  }
+  spots = season.league.spots
+  var found = List<Question>(), placed = 0
+  for tier in tiers(season.league, results.map(outcome => some(outcome))) {
+    (best_place, worst_place) = (placed + 1, placed + tier.teams.size)
+    for team in tier.teams {
+      if best_place <= spots { found.push(Question { team, goal: :level }) }
+      found.push(Question { team, goal: if worst_place <= spots { :through } else { :miss } })
+    }
 
-  ranked = totals.sorted().reversed()
-  var found = List<Question>()
-  for team, total in totals {
-    best_place = ranked.find(total) else panic("every total is ranked")
-    worst_place = ranked.find_last_where(other => other == total) else panic("so is this")
-    if best_place < league.spots { found.push(Question { team, goal: :level }) }
-    found.push(Question { team, goal: if worst_place < league.spots { :through } else { :miss } })
+    placed = worst_place
   }
 
   found

@@ -1,4 +1,4 @@
-// Each of the three questions, restated as the same puzzle.
+// Each of the three questions on points alone, restated as the same puzzle.
 //
 // The team takes its best result in each of its own games. Every other game that's left puts a
 // *load* on its two teams: the points that they gain, or for `:miss` the points that they drop. A
@@ -7,10 +7,9 @@
 part proofs/puzzle
 
 import ./bounds
+import ./on_points { final_points, final_table, is_example, is_impossible }
 import ./points { Outcome, Scoring }
-import ./questions {
-  Goal, Question, Results, can_end_with, final_points, final_table, is_example, is_impossible,
-}
+import ./questions { Goal, Question, Results, can_end_with }
 import ./season { Season }
 
 // An outcome, and the load that it puts on each side.
@@ -52,6 +51,19 @@ pub fn Puzzle.new(season: Season, question: Question) -> Puzzle {
   claim if result.is_unsolvable() { is_impossible(season, question) }
 
   in_points(season, question).in_largest_unit()
+}
+
+// The puzzle in which a rival that's level on points counts against the goal. A solution to it
+// reaches the goal whatever the tiebreaks say.
+pub fn Puzzle.outright(season: Season, question: Question) -> Puzzle {
+  require question.team < season.league.teams.size
+
+  var puzzle = in_points(season, question)
+  for team, edit room in puzzle.room {
+    if question.goal is not :through and team != question.team { room -= 1 }
+  }
+
+  puzzle.in_largest_unit()
 }
 
 fn in_points(season: Season, question: Question) -> Puzzle {

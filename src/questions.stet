@@ -1,15 +1,17 @@
 // The three questions that are asked about each team, and what it takes to answer one yes or no.
 import ./league { League }
 import ./points { Outcome }
+import ./ranking { Order, orders }
 import ./season { Season }
 
 // An outcome for each of the league's games, including those that have been played.
 pub type Results = List<Outcome>
 
+// Teams are level if the league's own tiebreaks don't split them.
 pub type Goal =
-  | through  // to make the playoffs, even if it loses every tiebreak
-  | level    // to make them, if it wins every tiebreak
-  | miss     // to miss them, if it loses every tiebreak
+  | through  // to make the playoffs, even if it's put below every team that it's level with
+  | level    // to make them, if it's put above those teams
+  | miss     // to miss them, if it's put below them
 
 // Can this team still reach this goal?
 pub data Question { team: Size, goal: Goal }
@@ -18,38 +20,40 @@ pub data Question { team: Size, goal: Goal }
 // These and `League.total` have no `require`, since the prover can't follow a table's rows if their
 // claims use a spec function that has one. `is_example` tests the team and the sizes itself.
 
-pub spec fn final_points(league: League, results: [Outcome], team: Int) -> Int {
-  league.total(team, results.map(outcome => league.scoring.awards(outcome)))
-}
+pub spec fn as_finals(results: [Outcome]) -> [Outcome?] { results.map(outcome => some(outcome)) }
 
-pub spec fn final_table(league: League, results: [Outcome]) -> [Int] {
-  range_list(0, league.teams.size).map(team => final_points(league, results, team))
-}
-
-// Whether a table of every team's points has the team at its goal.
-pub spec fn is_at_goal(table: [Int], spots: Int, question: Question) -> Bool {
-  if question.team >= table.size { return false }
-  teams = range_list(0, table.size)
-  own = table[question.team]
+// Whether the team is at its goal, given where every team stands against it.
+pub spec fn is_at_goal(standing: [Order], spots: Int, question: Question) -> Bool {
+  teams = range_list(0, standing.size)
+  not_behind = teams.count(rival => rival != question.team and standing[rival] is not :behind(_))
   match question.goal {
-    :through => teams.count(rival => rival != question.team and table[rival] >= own) < spots
-    :level => teams.count(rival => table[rival] > own) < spots
-    :miss => teams.count(rival => rival != question.team and table[rival] >= own) >= spots
+    :through => not_behind < spots
+    :level => teams.count(rival => rival != question.team and standing[rival] is :ahead(_)) < spots
+    :miss => not_behind >= spots
   }
 }
 
 // Whether the results cover every game, in ways that the league allows, and keep every final score.
+pub spec fn completes(league: League, finals: [Outcome?], results: [Outcome]) -> Bool {
+  results.size == finals.size
+    and finals.size == league.games.size
+    and every game in 0..results.size {
+      league.scoring.allows(results[game]) and (finals[game] else results[game]) == results[game]
+    }
+}
+
 pub spec fn can_end_with(season: Season, results: [Outcome]) -> Bool {
-  results.size == season.finals.size and every game in 0..results.size {
-    season.league.scoring.allows(results[game])
-      and (season.finals[game] else results[game]) == results[game]
-  }
+  completes(season.league, season.finals, results)
+}
+
+pub spec fn ends_at_goal(league: League, question: Question, results: [Outcome]) -> Bool {
+  is_at_goal(orders(league, as_finals(results), question.team), league.spots, question)
 }
 
 pub spec fn is_example(season: Season, question: Question, results: [Outcome]) -> Bool {
   question.team < season.league.teams.size
     and can_end_with(season, results)
-    and is_at_goal(final_table(season.league, results), season.league.spots, question)
+    and ends_at_goal(season.league, question, results)
 }
 
 pub spec fn is_impossible(season: Season, question: Question) -> Bool {
@@ -58,17 +62,20 @@ pub spec fn is_impossible(season: Season, question: Question) -> Bool {
 
 // ## Checking an answer
 
-pub fn reaches_goal(table: [Int], spots: Int, question: Question) -> Bool {
-  require question.team < table.size
-  claim result == is_at_goal(table, spots, question)
+pub fn reaches_goal(standing: [Order], spots: Int, question: Question) -> Bool {
+  claim result == is_at_goal(standing, spots, question)
 
-  own = table[question.team]
-  ahead = table.count(total => total > own)
-  ahead_or_level = table.count(total => total >= own) - 1  // The team itself isn't a rival.
+  var ahead = 0, not_behind = 0
+  for rival, order in standing {
+    if rival == question.team { continue }
+    if order is :ahead(_) { ahead += 1 }
+    if order is not :behind(_) { not_behind += 1 }
+  }
+
   match question.goal {
-    :through => ahead_or_level < spots
+    :through => not_behind < spots
     :level => ahead < spots
-    :miss => ahead_or_level >= spots
+    :miss => not_behind >= spots
   }
 }
 
@@ -85,6 +92,6 @@ pub fn check_example(season: Season, question: Question, results: [Outcome]) -> 
     }
   }
 
-  table = league.tally(results.map(outcome => league.scoring.awards(outcome)))
-  reaches_goal(table, league.spots, question)
+  standing = ranking.compare(league, results.map(outcome => some(outcome)), question.team)
+  reaches_goal(standing, league.spots, question)
 }

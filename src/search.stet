@@ -2,10 +2,12 @@
 // give up on it, stop it from outside.
 import ./advisor { Advisor }
 import ./branch { Branch }
+import ./on_points
 import ./points { Outcome }
 import ./puzzle { Choice, Puzzle }
 import ./questions { Question, Results, check_example, is_example, is_impossible }
 import ./season { Season }
+import ./tiebreak_search
 
 // Returns results that reach the goal, or none if there aren't any.
 pub fn find_example(season: Season, question: Question) -> Results? {
@@ -18,12 +20,24 @@ pub fn find_example(season: Season, question: Question) -> Results? {
     is_impossible(season, question)
   }
 
-  puzzle = Puzzle(season, question)
-  var branch = Branch.whole(puzzle)
-  outcomes = try explore(puzzle, Advisor(puzzle), edit branch)
-  results = puzzle.results(season, question, outcomes)
+  // Most questions are settled on points, which are much quicker to search.
+  needed = on_points.needed_for(season, question)
+  hopeful = try solve(season, question, Puzzle(season, needed))
+  if check_example(season, question, hopeful) { return hopeful }
+
+  var picks = copy season.finals
+  results = try (solve(season, question, Puzzle.outright(season, question))
+    else tiebreak_search.explore(season.league, question, edit picks))
   if not check_example(season, question, results) { panic("a solution doesn't reach the goal") }
   results
+}
+
+fn solve(season: Season, question: Question, puzzle: Puzzle) -> Results? {
+  claim if result is none { puzzle.is_unsolvable() }
+
+  var branch = Branch.whole(puzzle)
+  outcomes = try explore(puzzle, Advisor(puzzle), edit branch)
+  puzzle.results(season, question, outcomes)
 }
 
 // Returns a solution, or else none with the branch as it was. The branch is edited in place, since

@@ -44,8 +44,24 @@ fn expect_agreement(season: Season) {
   }
 }
 
-test "the search agrees with playing out every ending" (seed: Int) {
-  expect_agreement(fixtures.close_race(seed))
+test "the search agrees with playing out every ending" (seed: Int, has_tiebreaks: Bool) {
+  expect_agreement(fixtures.close_race(seed, has_tiebreaks))
+}
+
+test "a team can need to win in overtime, so that the loser's point makes three teams level" {
+  season = fixtures.season_of(
+    "spots=1 win=2 ot_loss=1 tiebreak=head_to_head",
+    "TEAM us 18\nTEAM a 20\nTEAM b 19\nMET us a 0 2\nMET us b 4 0\nGAME g1 us b",
+  )
+  expect find_example(season, Question { team: 0, goal: :through }) == [:home_ot]
+}
+
+test "a team can need a rival to win in overtime, though that gives away an extra point" {
+  season = fixtures.season_of(
+    "spots=1 win=2 ot_loss=1 tiebreak=regulation_wins",
+    "TEAM us 20 9 7\nTEAM a 18 8 6\nTEAM b 18 8 7\nGAME g1 a b",
+  )
+  expect find_example(season, Question { team: 0, goal: :through }) == [:home_ot]
 }
 
 test "an example is found at once when hundreds of games have to be mostly ties" {

@@ -68,8 +68,9 @@ test "a team that may have clinched is still shown how it can get through" {
 
 test "all season long, every team gets the verdict that playing out every ending gives" (
   seed: Int,
+  has_tiebreaks: Bool,
 ) {
-  var board = Board(fixtures.close_race(seed)), rng = random.new(seed)
+  var board = Board(fixtures.close_race(seed, has_tiebreaks)), rng = random.new(seed)
   loop {
     board = settled(board, Finding.by_search)
     reachable = model.reachable(board.season)

@@ -107,7 +107,7 @@ spec fn is_on_wrong_side(goal: Goal, own: Int, rival: Int) -> Bool {
 }
 
 proof fn few_are_on_wrong_side(table: [Int], spots: Int, question: Question) {
-  require question.team < table.size, questions.is_at_goal(table, spots, question)
+  require question.team < table.size, on_points.is_at_goal(table, spots, question)
   claim range_list(0, table.size).count(
     rival => rival != question.team
       and is_on_wrong_side(question.goal, table[question.team], table[rival])
