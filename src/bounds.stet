@@ -44,7 +44,7 @@ pub fn rules_out(season: Season, question: Question) -> Bool {
   if rules_out_on_points(season, on_points.needed_for(season, question)) { return true }
   not league.tiebreaks.is_empty()
     and prospects.rule_out(
-      prospects.of(league, season.finals, question.team),
+      prospects.of(league, season.finals, question.team, []),
       league.spots,
       question,
     )

@@ -1,8 +1,10 @@
 // Where each rival could still finish against a team, going by the least and the most that each of
-// their figures could come to. It follows the ranking a step at a time.
+// their figures could come to, and by any limits that are assumed. It follows the ranking a step at
+// a time.
 part proofs/prospects
 
 import ./league { League, Stat }
+import ./limit { Limit, all_are_met }
 import ./points { Outcome }
 import ./questions { Goal, Question, Results, as_finals, completes, is_at_goal }
 import ./ranking { Order, lead, orders, orders_after, step_count }
@@ -26,40 +28,55 @@ pub spec fn allow(prospects: [Prospect], standing: [Order]) -> Bool {
     and every rival, prospect in prospects { prospect.allows(standing[rival]) }
 }
 
+pub spec fn is_in_scope(
+  league: League,
+  finals: [Outcome?],
+  team: Int,
+  limits: [Limit],
+  results: [Outcome],
+) -> Bool {
+  completes(league, finals, results) and all_are_met(limits, league, team, results)
+}
+
 // Returns every team's prospect against this one.
-pub fn of(league: League, finals: [Outcome?], team: Size) -> List<Prospect> {
+pub fn of(league: League, finals: [Outcome?], team: Size, limits: [Limit]) -> List<Prospect> {
   require finals.size == league.games.size, team < league.teams.size
   claim result.size == league.teams.size
   claim every results: Results {
-    if completes(league, finals, results) {
+    if is_in_scope(league, finals, team, limits, results) {
       allow(result, orders(league, as_finals(results), team))
     }
   }
 
-  var prospects = List.filled(league.teams.size, Prospect {
-    may_be_ahead: false,
-    may_be_level: true,
-    may_be_behind: false,
-  })
-
+  var prospects = all_level(league)
   for step in 0..step_count(league) {
     invariant prospects.size == league.teams.size
     invariant every results: Results {
-      if completes(league, finals, results) {
+      if is_in_scope(league, finals, team, limits, results) {
         allow(prospects, orders_after(league, as_finals(results), team, step))
       }
     }
 
-    prospects = after_step(league, finals, team, step, prospects)
+    prospects = after_step(league, finals, team, limits, step, prospects)
   }
 
   prospects
 }
 
-fn after_step(
+// Before the first step, nothing has split the teams.
+pub fn all_level(league: League) -> List<Prospect> {
+  List.filled(league.teams.size, Prospect {
+    may_be_ahead: false,
+    may_be_level: true,
+    may_be_behind: false,
+  })
+}
+
+pub fn after_step(
   league: League,
   finals: [Outcome?],
   team: Size,
+  limits: [Limit],
   step: Int,
   earlier: [Prospect],
 ) -> List<Prospect> {
@@ -67,7 +84,7 @@ fn after_step(
   require earlier.size == league.teams.size, 0 <= step < step_count(league)
   claim result.size == league.teams.size
   claim every results: Results {
-    if completes(league, finals, results)
+    if is_in_scope(league, finals, team, limits, results)
         and allow(earlier, orders_after(league, as_finals(results), team, step)) {
       allow(result, orders_after(league, as_finals(results), team, step + 1))
     }
@@ -83,11 +100,11 @@ fn after_step(
     })
   }
 
-  among = earlier.map(prospect => prospect.may_be_level)
-  leads = spans(league, finals, stat, among, team)
+  among = opponents(stat, earlier)
+  leads = spans(league, finals, stat, among, team, limits)
   later = List.filled_by(earlier.size, rival => earlier[rival].narrowed(leads[rival]))
   prove every results: Results {
-    if completes(league, finals, results)
+    if is_in_scope(league, finals, team, limits, results)
         and allow(earlier, orders_after(league, as_finals(results), team, step)) {
       allow(later, orders_after(league, as_finals(results), team, step + 1))
     }
@@ -123,8 +140,16 @@ fn after_step(
   later
 }
 
+// The `among` for a step. It's empty if the stat ignores it, so that a limit on that stat still
+// applies when more is known about who's level.
+pub fn opponents(stat: Stat, earlier: [Prospect]) -> List<Bool> {
+  if stat is :head_to_head { earlier.map(prospect => prospect.may_be_level) } else { [] }
+}
+
+pub fn Prospect.is_open(self) -> Bool { @is_unsure() or (@may_be_ahead and @may_be_behind) }
+
 // Whether it may be level, and may not be.
-fn Prospect.is_unsure(self) -> Bool { @may_be_level and (@may_be_ahead or @may_be_behind) }
+pub fn Prospect.is_unsure(self) -> Bool { @may_be_level and (@may_be_ahead or @may_be_behind) }
 
 fn Prospect.narrowed(self, span: Span) -> Prospect {
   Prospect {
@@ -134,11 +159,18 @@ fn Prospect.narrowed(self, span: Span) -> Prospect {
   }
 }
 
-fn spans(league: League, finals: [Outcome?], stat: Stat, among: [Bool], team: Size) -> List<Span> {
+fn spans(
+  league: League,
+  finals: [Outcome?],
+  stat: Stat,
+  among: [Bool],
+  team: Size,
+  limits: [Limit],
+) -> List<Span> {
   require finals.size == league.games.size, team < league.teams.size
   claim result.size == league.teams.size
   claim every results: Results {
-    if completes(league, finals, results) {
+    if is_in_scope(league, finals, team, limits, results) {
       every rival, span in result {
         span.low <= lead(league, as_finals(results), stat, among, rival, team) <= span.high
       }
@@ -148,7 +180,7 @@ fn spans(league: League, finals: [Outcome?], stat: Stat, among: [Bool], team: Si
   lows = figures(league, finals, stat, among, least(league.scoring, stat))
   highs = figures(league, finals, stat, among, most(league.scoring, stat))
   prove every results: Results {
-    if completes(league, finals, results) {
+    if is_in_scope(league, finals, team, limits, results) {
       every side in 0..lows.size {
         lows[side]
           <= records.figure(league, as_finals(results), stat, among, side, 0)
@@ -159,10 +191,31 @@ fn spans(league: League, finals: [Outcome?], stat: Stat, among: [Bool], team: Si
     figures_end_within_bounds(league, finals, results, stat, among)
   }
 
-  List.filled_by(lows.size, rival => {
+  var found = List.filled_by(lows.size, rival => {
     if rival == team { return Span { low: 0, high: 0 } }
     Span { low: lows[rival] - highs[team], high: highs[rival] - lows[team] }
   })
+
+  for limit in limits {
+    invariant found.size == league.teams.size
+    invariant every results: Results {
+      if is_in_scope(league, finals, team, limits, results) {
+        every rival, span in found {
+          span.low <= lead(league, as_finals(results), stat, among, rival, team) <= span.high
+        }
+      }
+    }
+
+    if limit.stat != stat or limit.among != among { continue }
+    edit span = found[limit.rival]
+    if limit.is_above {
+      span.low = max(span.low, limit.bound + 1)
+    } else {
+      span.high = min(span.high, limit.bound)
+    }
+  }
+
+  found
 }
 
 // Returns true if too many rivals are sure to count against the goal.
@@ -179,7 +232,7 @@ pub fn rule_out(prospects: [Prospect], spots: Int, question: Question) -> Bool {
 }
 
 // The order that would suit the goal best, of those that the rival could finish in.
-fn Prospect.best_for(self, goal: Goal) -> Order {
+pub fn Prospect.best_for(self, goal: Goal) -> Order {
   (ahead, behind) = (Order.ahead(:points), Order.behind(:points))
   if goal is :miss {
     if @may_be_ahead { ahead } else if @may_be_level { :level } else { behind }

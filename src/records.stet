@@ -127,6 +127,19 @@ pub fn figures(
   totals
 }
 
+pub fn gain_from(game: Game, awards: Awards, stat: Stat, among: [Bool], team: Size) -> Int {
+  claim result == gain(game, awards, stat, among, team)
+
+  if team != game.home and team != game.away { return 0 }
+  (award, opponent) = if team == game.home {
+    (awards.home, game.away)
+  } else {
+    (awards.away, game.home)
+  }
+
+  if stat is not :head_to_head or among.get(opponent) == true { award } else { 0 }
+}
+
 fn starts(league: League, stat: Stat, among: [Bool]) -> List<Int> {
   claim result.size == league.teams.size
   claim every team in 0..result.size { result[team] == start(league, stat, among, team) }

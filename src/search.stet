@@ -25,9 +25,8 @@ pub fn find_example(season: Season, question: Question) -> Results? {
   hopeful = try solve(season, question, Puzzle(season, needed))
   if check_example(season, question, hopeful) { return hopeful }
 
-  var picks = copy season.finals
   results = try (solve(season, question, Puzzle.outright(season, question))
-    else tiebreak_search.explore(season.league, question, edit picks))
+    else tiebreak_search.find(season, question, hopeful))
   if not check_example(season, question, results) { panic("a solution doesn't reach the goal") }
   results
 }
