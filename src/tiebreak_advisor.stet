@@ -41,7 +41,13 @@ pub fn Advisor.advise(edit self, picks: [Outcome?], limits: [Limit], budgets: [B
   standing = ranking.compare(@league, ending, @question.team)
   if questions.reaches_goal(standing, @league.spots, @question) { return :solved(results) }
 
-  if @next_limit(picks, limits, ending, standing) is some(limit) { return :split(limit) }
+  // A split with only one way to go costs nothing, and tells the blend more.
+  splits = @splits_on_order(picks, limits, ending, standing)
+  forced = splits.first_where(limit => {
+    @is_ruled_out(picks, limits + [limit]) or @is_ruled_out(picks, limits + [limit.opposite()])
+  })
+
+  if (forced else splits.first()) is some(limit) { return :split(limit) }
   (game, _) = mix.blame().max_by(((at, blame)) => {
     blame * (1.01 - @shares[at][Int(blend.likeliest(@shares[at]))])
   }) else panic("with every game decided, the prospects are exact")
@@ -57,51 +63,59 @@ fn counts_against(goal: Goal, order: Order) -> Bool {
   }
 }
 
-fn Advisor.next_limit(
+fn Advisor.is_ruled_out(self, picks: [Outcome?], limits: [Limit]) -> Bool {
+  prospects.rule_out(prospects.of(@league, picks, @question.team, limits), @league.spots, @question)
+}
+
+// Returns a split for each rival that spoils this ending, and whose order is still open. Those on
+// earlier steps come first, and each starts with the side that the ending is on.
+fn Advisor.splits_on_order(
   self,
   picks: [Outcome?],
   limits: [Limit],
   ending: [Outcome?],
   standing: [Order],
-) -> Limit? {
-  team = @question.team
+) -> List<Limit> {
+  (team, goal, steps) = (@question.team, @question.goal, ranking.step_count(@league))
   var history: List<List<Prospect>> = [prospects.all_level(@league)]
-  for step in 0..ranking.step_count(@league) {
+  for step in 0..steps {
     history.push(prospects.after_step(@league, picks, team, limits, step, history[step]))
   }
 
-  last = history[history.size - 1]
-  var suspects = List.filled_by(standing.size, rival => {
-    counts_against(@question.goal, standing[rival])
-      and not counts_against(@question.goal, last[rival].best_for(@question.goal))
+  rivals = List.filled_by(standing.size, rival => Size(rival))
+  var spoilers = rivals.filter(rival => {
+    counts_against(goal, standing[rival])
+      and not counts_against(goal, history[steps][rival].best_for(goal))
   })
 
-  var step = 0
-  while step < ranking.step_count(@league) {
-    stat = ranking.stat_at(@league, step)
-    (earlier, later) = (history[step], history[step + 1])
-    doubtful = List
-      .filled_by(later.size, rival => Size(rival))
-      .filter(rival => suspects[rival] and later[rival].is_open())
-    if doubtful.is_empty() {
-      step += 1
-      continue
-    }
+  var splits = List<Limit>()
+  for step in reverse 0..steps {
+    (stat, earlier, later) = (ranking.stat_at(@league, step), history[step], history[step + 1])
+    open = spoilers.filter(rival => later[rival].is_open() and not earlier[rival].is_open())
+    if open.is_empty() { continue }
 
-    if stat is :head_to_head and earlier.any(prospect => prospect.is_unsure()) {
-      suspects = earlier.map(prospect => prospect.is_unsure())
-      step = 0
+    // Head to head has to wait until it's known just which teams are level.
+    unsure = rivals.filter(rival => earlier[rival].is_unsure())
+    if stat is :head_to_head and not unsure.is_empty() {
+      for rival in unsure { _ = spoilers.push_unique(rival) }
       continue
     }
 
     among = prospects.opponents(stat, earlier)
     totals = records.figures(@league, ending, stat, among)
-    sign = if @question.goal is :miss { -1 } else { 1 }
-    rival = doubtful.max_by(rival => sign * totals[rival]) else panic("there's a doubtful rival")
-    splits_ahead = if sign > 0 { later[rival].may_be_ahead } else { not later[rival].may_be_behind }
-    bound = if splits_ahead { 0 } else { -1 }
-    return Limit { rival, stat, among, bound, is_above: totals[rival] - totals[team] > bound }
+    worst_first =
+      open.sorted_by(rival => if goal is :miss { totals[rival] } else { -totals[rival] })
+    splits = worst_first.map(rival => {
+      bound = first_bound(goal, later[rival])
+      Limit { rival, stat, among, bound, is_above: totals[rival] - totals[team] > bound }
+    }) + splits
   }
 
-  none
+  splits
+}
+
+// A bound of 0 splits ahead from the rest, and -1 splits behind. The worse for the goal goes first.
+fn first_bound(goal: Goal, prospect: Prospect) -> Int {
+  splits_ahead = if goal is :miss { not prospect.may_be_behind } else { prospect.may_be_ahead }
+  if splits_ahead { 0 } else { -1 }
 }
