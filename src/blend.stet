@@ -154,7 +154,7 @@ fn Blend.is_hopeless(self) -> Bool {
 }
 
 fn Blend.weights(self) -> List<u32> {
-  weights = List.filled_by(@excess.size, at => max(@excess[at], 0.0) * @scales[at])
+  weights = List.filled_by(@excess.size, at => @overflow(at) * @scales[at])
   var largest = 0.0
   for weight in weights { largest = max(largest, weight) }
 
@@ -194,11 +194,13 @@ fn Open.round(edit self, outcomes: Size, edit excess: List<F64>) {
   for term in @terms { excess[term.budget] += term.loads[best] }
 }
 
+pub fn Blend.overflow(self, budget: Size) -> F64 { max(@excess[budget], 0.0) }
+
 // How much each open game has to do with the budgets that overflow.
 pub fn Blend.blame(self) -> List<(Size, F64)> {
   @games.map(game => {
     var total = 0.0
-    for term in game.terms { total += max(@excess[term.budget], 0.0) }
+    for term in game.terms { total += @overflow(term.budget) }
 
     (game.at, total)
   })

@@ -5,7 +5,7 @@
 // on the wrong side of the team without having been assumed to be, and the search splits on that.
 import ./blend { Blend, PerOutcome }
 import ./budget { Budget, are_overloaded }
-import ./league { League }
+import ./league { League, Stat }
 import ./limit { Limit }
 import ./points { Outcome }
 import ./prospects { Prospect }
@@ -18,6 +18,8 @@ pub type Advice =
   | overloaded(List<u32>)  // a weight for each budget, which shows that they can't all be kept
   | split(Limit)           // to try this limit, and then its opposite
   | decide_game(game: Size, first: Outcome)
+
+const least_part = 0.05  // A smaller part of a win is taken for noise.
 
 // Each piece of advice starts from the blend that the last one reached.
 pub type Advisor { league: League, question: Question, shares: List<PerOutcome> }
@@ -48,11 +50,62 @@ pub fn Advisor.advise(edit self, picks: [Outcome?], limits: [Limit], budgets: [B
   })
 
   if (forced else splits.first()) is some(limit) { return :split(limit) }
+
+  // The limits would reach the goal, but no real ending has been found that keeps them.
+  if @split_on_wins(picks, limits, mix) is some(limit) { return :split(limit) }
+
+  // Of the games that are most to blame, it takes one that the blend is least sure of.
   (game, _) = mix.blame().max_by(((at, blame)) => {
     blame * (1.01 - @shares[at][Int(blend.likeliest(@shares[at]))])
   }) else panic("with every game decided, the prospects are exact")
 
   :decide_game(game, blend.likeliest(@shares[game]))
+}
+
+// Looks for a rival whose limits overflow, and whom the blend gives part of a win. One split on its
+// wins does the work of deciding many games.
+fn Advisor.split_on_wins(self, picks: [Outcome?], limits: [Limit], rounded: Blend) -> Limit? {
+  var blame = List.filled(@league.teams.size, 0.0)
+  for at, limit in limits { blame[limit.rival] += rounded.overflow(at) }
+
+  var best: Limit? = none, best_score = 0.0
+  for stat in [Stat.wins, :regulation_wins] {
+    if stat is :regulation_wins and not overtime_matters(@league) { continue }
+    totals = @blended_figures(picks, stat)
+    for rival, total in totals {
+      lead = total - totals[@question.team]
+      part = (lead - lead.round()).abs()
+      if part < least_part or part * blame[rival] <= best_score { continue }
+      bound = lead.floor().to_int() else panic("a lead is finite")
+      limit = Limit { rival, stat, among: [], bound, is_above: lead.round() > lead }
+
+      // A blend that hasn't settled can be outside a limit, which mustn't be assumed over and over.
+      if limits.has(limit) or limits.has(limit.opposite()) { continue }
+      best = limit
+      best_score = part * blame[rival]
+    }
+  }
+
+  best
+}
+
+fn overtime_matters(league: League) -> Bool {
+  league.tiebreaks.has(:regulation_wins)
+    or league.scoring.awards(:home) != league.scoring.awards(:home_ot)
+}
+
+fn Advisor.blended_figures(self, picks: [Outcome?], stat: Stat) -> List<F64> {
+  var totals = records.figures(@league, picks, stat).map(total => F64(total))
+  for at, game in @league.games {
+    if picks[at] is not none { continue }
+    for outcome in Outcome.all {
+      awards = records.worth(@league.scoring, stat, outcome)
+      totals[game.home] += @shares[at][Int(outcome)] * F64(awards.home)
+      totals[game.away] += @shares[at][Int(outcome)] * F64(awards.away)
+    }
+  }
+
+  totals
 }
 
 fn counts_against(goal: Goal, order: Order) -> Bool {
