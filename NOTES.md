@@ -12,9 +12,9 @@ None.
 4. Points are counted exactly, by the league's own system, and each game counts once in every record.
    Restarting, or sending `SHOW`'s sheet back unedited, loses no record and changes no ranking.
 5. A new final score restarts only the questions whose evidence it spoils, and those that are
-   undecided, which have no evidence to keep. A team has one search at a time, so a score may also
-   put one off for a more pressing question. The scoreboard is never left showing an answer that the
-   score has made false.
+   undecided, which have no evidence to keep. A team's questions are searched one at a time, so a
+   score may also put one off for a more pressing question. The scoreboard is never left showing an
+   answer that the score has made false.
 6. Only the league's officials can change the standings, and a confirmed score is never lost unseen.
    A sheet with a version only replaces the very standings that `SHOW` gave with that version, and
    only a sheet without one replaces anything else.
@@ -45,6 +45,9 @@ None.
 - A search that's running when a score arrives runs on, unless the verdict is now waiting for another
   question or for none. Its answer is then checked against the new score. One that's put off starts
   over later.
+- With tiebreaks, a question is searched on points first, and then on tiebreaks if it's still open.
+  Each gets the whole search time. Searches on tiebreaks leave a core free if there are several, and
+  while one runs or waits, each new score has its question tried on points again.
 - Questions are worked on whether or not a call is open for them.
 - Answers aren't saved. After a restart they're worked out again, and the examples may differ.
 - Connections with open calls may take three quarters, rounded down, of those that the server can

@@ -29,6 +29,18 @@ pub fn Finding.by_search(season: Season, question: Question) -> Finding {
   Finding { season, question, answer }
 }
 
+// Returns none if the answer turns on the tiebreaks.
+pub fn Finding.by_points(season: Season, question: Question) -> Finding? {
+  require question.team < season.league.teams.size
+  claim if result is some(finding) { finding.season == season and finding.question == question }
+
+  match search.try_points(season, question) {
+    :found(results) => Finding { season, question, answer: :yes(results) }
+    :impossible => Finding { season, question, answer: :no(:search) }
+    :open(_) => none
+  }
+}
+
 pub fn Finding.undecided(season: Season, question: Question) -> Finding {
   require question.team < season.league.teams.size
   claim result.season == season and result.question == question and result.answer is :undecided

@@ -20,13 +20,37 @@ pub fn find_example(season: Season, question: Question) -> Results? {
     is_impossible(season, question)
   }
 
-  // Most questions are settled on points, which are much quicker to search.
-  needed = on_points.needed_for(season, question)
-  hopeful = try solve(season, question, Puzzle(season, needed))
-  if check_example(season, question, hopeful) { return hopeful }
+  match try_points(season, question) {
+    :found(results) => results
+    :impossible => none
+    :open(hopeful) => checked(season, question, try tiebreak_search.find(season, question, hopeful))
+  }
+}
 
-  results = try (solve(season, question, Puzzle.outright(season, question))
-    else tiebreak_search.find(season, question, hopeful))
+// An open question comes with results that would do if the team's ties went its way.
+pub type Attempt = found(Results) | impossible | open(hopeful: Results)
+
+// Searches on points alone, which is much quicker. That settles most questions, and every one in a
+// league without tiebreaks.
+pub fn try_points(season: Season, question: Question) -> Attempt {
+  require question.team < season.league.teams.size
+  claim if result is :found(results) { is_example(season, question, results) }
+  claim if result is :impossible { is_impossible(season, question) }
+
+  needed = on_points.needed_for(season, question)
+  hopeful = solve(season, question, Puzzle(season, needed)) else return :impossible
+  if check_example(season, question, hopeful) { return :found(hopeful) }
+
+  // A verdict only waits for `:level` once the outright puzzle has been tried for `:through`.
+  if question.goal is :level { return :open(hopeful) }
+  results = solve(season, question, Puzzle.outright(season, question)) else return :open(hopeful)
+  :found(checked(season, question, results))
+}
+
+fn checked(season: Season, question: Question, take results: Results) -> Results {
+  require question.team < season.league.teams.size
+  claim is_example(season, question, result)
+
   if not check_example(season, question, results) { panic("a solution doesn't reach the goal") }
   results
 }

@@ -48,6 +48,13 @@ test "the search agrees with playing out every ending" (seed: Int, has_tiebreaks
   expect_agreement(fixtures.close_race(seed, has_tiebreaks))
 }
 
+test "points alone settle every question in a league without tiebreaks" (seed: Int) {
+  season = fixtures.close_race(seed)
+  for question in model.all_questions(season) {
+    expect try_points(season, question) is not :open(_)
+  }
+}
+
 test "a team can need to win in overtime, so that the loser's point makes three teams level" {
   season = fixtures.season_of(
     "spots=1 win=2 ot_loss=1 tiebreak=head_to_head",

@@ -1,6 +1,7 @@
 // Runs the searches in the background. Each team has a task of its own, and the work is done on
 // helper threads, so a hard question holds up neither the clients nor the other teams.
 import cores
+import semaphore
 import tasks
 import server/rules
 import ./finding { Finding }
@@ -10,9 +11,15 @@ import ./season { Season }
 import ./state { Snapshot, database }
 import ./verdict
 
+// Searches wait in line for a helper thread, and those on tiebreaks are the likeliest to be long.
+// So they take turns, which leaves a thread for the questions that points alone can settle.
+shared port TiebreakTurns = semaphore.Semaphore
+
 // Returns when it's canceled. `limit` is the processor time that each search gets.
 pub fn run(limit: Duration) {
-  _ = tasks.map_index(max_teams, team => serve_team(Size(team), limit))
+  with TiebreakTurns = semaphore.Semaphore.new(max(cores.count() - 1, 1)) {
+    _ = tasks.map_index(max_teams, team => serve_team(Size(team), limit))
+  }
 }
 
 fn serve_team(team: Size, limit: Duration) {
@@ -20,11 +27,44 @@ fn serve_team(team: Size, limit: Duration) {
     question = next_question(start, team) else panic("that's what was waited for")
 
     found = tasks.cancel_when(
-      () => search_within(limit, start.board.season, question),
+      () => settle(limit, start, question),
       () => _ = wait_for_board(now => should_stop(question, start, now)),
     )
     if found is some(finding) { report(finding) }
   }
+}
+
+// Returns none if it's canceled.
+fn settle(limit: Duration, start: Snapshot, question: Question) -> Finding? {
+  season = start.board.season
+  if search_within(limit, season, question, :points) is some(finding) { return finding }
+
+  (by_tiebreaks, by_points) = tasks.race(
+    () => {
+      semaphore.with_permit(
+        TiebreakTurns,
+        () => search_within(limit, season, question, :tiebreaks),
+      ) catch _ {
+        none
+      }
+    },
+    () => retry_on_points(limit, start, question),
+  )
+  by_points else by_tiebreaks
+}
+
+// A score may let points settle a question while its search on tiebreaks runs on. Returns none if
+// it's canceled before one does.
+fn retry_on_points(limit: Duration, start: Snapshot, question: Question) -> Finding? {
+  var tried = copy start.board.season.finals
+  while wait_for_board(now => now.edition == start.edition and now.board.season.finals != tried)
+      is some(now) {
+    found = search_within(limit, now.board.season, question, :points)
+    if found is some(finding) and finding.answer is not :undecided { return found }
+    tried = now.board.season.finals
+  }
+
+  none
 }
 
 // Whether to give up on a search that began at `start`.
@@ -48,19 +88,30 @@ fn next_question(snapshot: Snapshot, team: Size) -> Question? {
   verdict.next_question(snapshot.board, team)
 }
 
-// Returns none if it's canceled.
-fn search_within(limit: Duration, season: Season, question: Question) -> Finding? {
+type Depth = points | tiebreaks
+
+// Returns none if it's canceled, or if it only looked at points and they aren't enough.
+fn search_within(limit: Duration, season: Season, question: Question, depth: Depth) -> Finding? {
   claim if result is some(finding) { finding.season == season and finding.question == question }
 
   tasks.isolated(
     limits: tasks.Limits { cpu: :total(limit) },
-    () => cores.compute(() => Finding.by_search(season, question)),
+    () => try cores.compute(() => search_to(depth, season, question)),
   ) catch stop {
     match stop.reason {
       // The runtime has logged why the search was stopped.
       :cpu | :memory | :panic => Finding.undecided(season, question)
       :canceled | :shutdown => none
     }
+  }
+}
+
+fn search_to(depth: Depth, season: Season, question: Question) -> Finding? {
+  claim if result is some(finding) { finding.season == season and finding.question == question }
+
+  match depth {
+    :points => Finding.by_points(season, question)
+    :tiebreaks => Finding.by_search(season, question)
   }
 }
 

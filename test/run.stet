@@ -1,6 +1,7 @@
 // Tries the built server on what a simulation can't show: the largest league with many scoreboards,
-// searches that really use up their time, scores that come in while a search is running, and a
-// crowd of scoreboards that could use up its file descriptors.
+// searches that really use up their time, easy questions that come behind hard tiebreaks, scores
+// that come in while a search is running, and a crowd of scoreboards that could use up its file
+// descriptors.
 import exec
 import net
 import settings
@@ -157,6 +158,38 @@ fn try_busy_league(port: net.Port) {
   })
 }
 
+// ## Points before tiebreaks
+
+// The leaders have clinched on points, as only one of a and b can pass them. The last spot is for
+// the holders, or else for c if it wins. Each t may draw level with the holders, and would lose on
+// head to head, but its search has to try every set of the others that might be level too.
+fn tangled_league() -> Text {
+  var sheet = "LEAGUE spots=3 win=2 tiebreak=head_to_head\nTEAM holders 12\nTEAM doormats -100\n"
+  for i in 0..40 {
+    sheet.add("TEAM t{i} 10\nMET holders t{i} 4 0\nGAME g{i} t{i} doormats\n")
+  }
+
+  sheet.add("TEAM a 12\nTEAM b 12\nTEAM c 12\nTEAM leaders 13\n")
+  sheet + "GAME ab a b\nGAME last c doormats\nEND"
+}
+
+// Each search has longer than a client will wait, so none of these answers can have been behind
+// one.
+fn try_tangled_league(port: net.Port) {
+  publish(port, tangled_league())
+  with_client(port, fan => {
+    told = settled_verdict(edit fan, "leaders")
+    check(told.starts_with("CALL leaders clinched by=search"), "points don't wait for tiebreaks")
+  })
+
+  with_client(port, official => {
+    check(request(edit official, "AUTH {token}") == "OK", "the token is accepted")
+    check(request(edit official, "ASK t0") == "CALL t0 searching", "t0's search is a long one")
+    check(request(edit official, "FINAL last 1 0") == "OK", "the score is accepted")
+    check(next_line(edit official) == "CALL t0 eliminated by=search", "points then settle it")
+  })
+}
+
 // ## A crowd of scoreboards
 
 const descriptors = 1_024
@@ -218,10 +251,11 @@ fn try_crowd(port: net.Port) {
   check(next_line(edit fans[0].client).starts_with("CALL hawks tiebreak "), "calls stay open")
 }
 
-fn with_server<E>(work: fn(net.Port) fails E) {
+fn with_server<E>(search_time: Literal, work: fn(net.Port) fails E) {
   program = Env.get("PROGRAM") else panic("PROGRAM isn't set")
   port = settings.port("PORT") else panic("PORT isn't set")
-  command = exec.any_program(program, ["--listen", "127.0.0.1:{port}", "--search-time", "2s"])
+  command =
+    exec.any_program(program, ["--listen", "127.0.0.1:{port}", "--search-time", search_time])
   start = exec.Start {
     output: :pipe,
     error: :inherit,
@@ -237,10 +271,12 @@ fn with_server<E>(work: fn(net.Port) fails E) {
 }
 
 fn main() {
-  with_server(port => try_crowd(port))
-  with_server(port => {
+  with_server("2s", port => try_crowd(port))
+  with_server("2s", port => {
     try_largest_league(port)
     try_busy_league(port)
     try_hard_league(port)
   })
+
+  with_server("10m", port => try_tangled_league(port))
 }
