@@ -51,9 +51,19 @@ fn starting_points(team: Int) -> Int { 8 * team }
 
 fn teams_in(game: Int) -> (Int, Int) { (game % teams, (game + 1 + game / teams) % teams) }
 
-fn largest_league() -> Text {
-  var sheet = "LEAGUE spots={spots} win=2 ot_loss=1\n"
-  for team in 0..teams { sheet.add("TEAM t{team} {starting_points(team)}\n") }
+// With tiebreaks, it has a line for every pair, and each team has more wins than any before it can
+// reach. That leaves a fan only the points to add up.
+fn largest_league(has_tiebreaks: Bool) -> Text {
+  var sheet = "LEAGUE spots={spots} win=2 ot_loss=1"
+  sheet.add(if has_tiebreaks { " tiebreak=wins,head_to_head,regulation_wins\n" } else { "\n" })
+  for team in 0..teams {
+    sheet.add("TEAM t{team} {starting_points(team)}")
+    sheet.add(if has_tiebreaks { " {1_000 * team} 0\n" } else { "\n" })
+  }
+
+  for team in 0..if has_tiebreaks { teams } else { 0 } {
+    for other in team + 1..teams { sheet.add("MET t{team} t{other} 2 1\n") }
+  }
 
   for game in 0..games {
     (home, away) = teams_in(game)
@@ -64,7 +74,7 @@ fn largest_league() -> Text {
 }
 
 // Adds up the results as a fan would, with none of the server's code.
-fn puts_through(team: Int, results: Str) -> Bool {
+fn puts_through(team: Int, results: Str, has_tiebreaks: Bool) -> Bool {
   var totals = List.filled_by(teams, starting_points)
   items = results.split(',').list()
   for game, item in items {
@@ -81,23 +91,52 @@ fn puts_through(team: Int, results: Str) -> Bool {
     totals[away] += for_away
   }
 
-  items.size == games and totals.count(total => total >= totals[team]) <= spots
+  beaten_on_wins = if has_tiebreaks {
+    totals[..team].count(total => total == totals[team])
+  } else {
+    0
+  }
+
+  items.size == games and totals.count(total => total >= totals[team]) - beaten_on_wins <= spots
 }
 
-fn check_verdict(team: Int, line: Str) {
+fn check_verdict(team: Int, line: Str, has_tiebreaks: Bool) {
   match line.words().list()[2..] {
     ["alive", through, _] | ["clinched", _, through] => {
-      check(puts_through(team, through.trim_prefix("through=")), "t{team}'s results put it through")
+      results = through.trim_prefix("through=")
+      check(puts_through(team, results, has_tiebreaks), "t{team}'s results put it through")
     }
     ["eliminated" | "tiebreak", ..] => check(team < teams - spots, "t{team} still has a chance")
     else => panic("t{team} has no verdict")
   }
 }
 
-fn try_largest_league(port: net.Port) {
-  publish(port, largest_league())
+// Sends a request whose reply ends with END, and returns the lines before that.
+fn request_lines(edit client: listener.Connection, text: Str) -> List<Text> {
+  var lines = List<Text>(), line = request(edit client, text)
+  while line != "END" {
+    lines.push(line)
+    line = next_line(edit client)
+  }
+
+  lines
+}
+
+fn try_largest_league(port: net.Port, has_tiebreaks: Bool) {
+  sheet = largest_league(has_tiebreaks)
+  publish(port, sheet)
+  with_client(port, fan => {
+    shown = request_lines(edit fan, "SHOW")
+    check("{shown[1..].join("\n")}\nEND" == sheet.cut('\n').1, "the sheet is shown as it was sent")
+    rows = request_lines(edit fan, "TABLE")
+    check(rows.size == teams and rows[0] == "ROW 1 t63 504", "every team is ranked")
+  })
+
   _ = tasks.map_index(teams, team => {
-    with_client(port, fan => check_verdict(team, settled_verdict(edit fan, "t{team}")))
+    with_client(
+      port,
+      fan => check_verdict(team, settled_verdict(edit fan, "t{team}"), has_tiebreaks),
+    )
   })
 }
 
@@ -273,7 +312,8 @@ fn with_server<E>(search_time: Literal, work: fn(net.Port) fails E) {
 fn main() {
   with_server("2s", port => try_crowd(port))
   with_server("2s", port => {
-    try_largest_league(port)
+    try_largest_league(port, has_tiebreaks: false)
+    try_largest_league(port, has_tiebreaks: true)
     try_busy_league(port)
     try_hard_league(port)
   })
