@@ -926,6 +926,36 @@ test "a game between two other teams can decide which teams head to head is amon
   })
 }
 
+test "a search on tiebreaks that runs out of time answers undecided" {
+  sim.allow_panics(4)
+  with_server(() => {
+    // The hawks would lose on head to head, whichever of the 40 others draw level with them too.
+    others = List.filled_by(40, i => "TEAM t{i} 10\nMET t{i} bears 9 0\nGAME g{i} t{i} last")
+    teams = "TEAM hawks 12\nTEAM bears 12\nTEAM last -100\nMET bears hawks 4 0\n{others.join("\n")}"
+    expect send("official", "LEAGUE spots=1 win=2 tiebreak=head_to_head\n{teams}\nEND") == "OK"
+    expect final_word("scoreboard", "hawks") == "CALL hawks undecided"
+  })
+}
+
+test "when officials send the same scores at once, each counts once in every record" {
+  with_server(() => {
+    expect send("official", three_way.replace("END", "GAME g2 a c\nEND")) == "OK"
+    scores = [("one", "g1 3 1"), ("two", "g1 3 1"), ("three", "g2 1 2 OT"), ("four", "g2 1 2 OT")]
+    for (name, _) in scores { sign_in(name) }
+
+    replies = simulate(only: [], () => {
+      tasks.map(scores, ((name, score)) => send(name, "FINAL {score}"))
+    })
+
+    expect replies == ["OK", "OK", "OK", "OK"]
+    expect send("fan", "SHOW").cut('\n').1
+      == "TEAM a 20 0 0\nTEAM b 20 0 0\nTEAM c 22 2 1\nTEAM d 0 0 0\n"
+        + "MET a b 4 2\nMET a c 0 6\nMET b c 4 0\nMET c d 2 0\nEND"
+    expect send("fan", "TABLE")
+      == "ROW 1 c 22\nROW 2 a 20\nROW 3 b 20 by=head_to_head\nROW 4 d 0\nEND"
+  })
+}
+
 test "a mistake in a sheet's tiebreaks or records is told why, and where it is" {
   with_server(() => {
     for (right, wrong, reply) in [
