@@ -60,6 +60,31 @@ pub spec fn is_impossible(season: Season, question: Question) -> Bool {
   every results: Results { not is_example(season, question, results) }
 }
 
+// **One ranking.** Once the results are in, a team's rank in TABLE is within the spots just if it's
+// at least level for one. It's through just if all the teams that share its rank fit in too.
+pub proof fn goals_follow_the_table(league: League, results: [Outcome], team: Size) {
+  require team < league.teams.size
+
+  spec rank = ranking.rank(league, as_finals(results), team)
+  spec sharing = orders(league, as_finals(results), team).count(order => order is :level)
+  spec is_through = ends_at_goal(league, Question { team, goal: :through }, results)
+  claim ends_at_goal(league, Question { team, goal: :level }, results) == (rank <= league.spots)
+  claim is_through == (rank + sharing - 1 <= league.spots)
+  claim ends_at_goal(league, Question { team, goal: :miss }, results) == not is_through
+
+  ranking.is_level_with_itself(league, as_finals(results), team, ranking.step_count(league))
+  rivals_add_up(orders(league, as_finals(results), team), team, league.teams.size)
+}
+
+proof fn rivals_add_up(standing: [Order], team: Int, count: Int) {
+  require 0 <= team < standing.size, standing[team] is :level, 0 <= count <= standing.size
+
+  spec ahead = standing[..count].count(order => order is :ahead(_))
+  claim range_list(0, count).count(rival => rival != team and standing[rival] is :ahead(_)) == ahead
+  claim range_list(0, count).count(rival => rival != team and standing[rival] is not :behind(_))
+    == ahead + standing[..count].count(order => order is :level) - Int(team < count)
+}
+
 // ## Checking an answer
 
 pub fn reaches_goal(standing: [Order], spots: Int, question: Question) -> Bool {
