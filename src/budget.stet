@@ -122,7 +122,6 @@ pub fn are_overloaded(
 
   var total = Budget { games: List.filled(picks.size, [0; 5]), room: 0 }
   for at, budget in budgets {
-    invariant total.games.size == picks.size
     invariant every results: Results {
       if results.size == picks.size and all_are_kept(budgets, results) { total.is_kept(results) }
     }

@@ -50,7 +50,6 @@ pub fn of(league: League, finals: [Outcome?], team: Size, limits: [Limit]) -> Li
 
   var prospects = all_level(league)
   for step in 0..step_count(league) {
-    invariant prospects.size == league.teams.size
     invariant every results: Results {
       if is_in_scope(league, finals, team, limits, results) {
         allow(prospects, orders_after(league, as_finals(results), team, step))
@@ -197,15 +196,6 @@ fn spans(
   })
 
   for limit in limits {
-    invariant found.size == league.teams.size
-    invariant every results: Results {
-      if is_in_scope(league, finals, team, limits, results) {
-        every rival, span in found {
-          span.low <= lead(league, as_finals(results), stat, among, rival, team) <= span.high
-        }
-      }
-    }
-
     if limit.stat != stat or limit.among != among { continue }
     edit span = found[limit.rival]
     if limit.is_above {

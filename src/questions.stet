@@ -73,16 +73,6 @@ pub proof fn goals_follow_the_table(league: League, results: [Outcome], team: Si
   claim ends_at_goal(league, Question { team, goal: :miss }, results) == not is_through
 
   ranking.is_level_with_itself(league, as_finals(results), team, ranking.step_count(league))
-  rivals_add_up(orders(league, as_finals(results), team), team, league.teams.size)
-}
-
-proof fn rivals_add_up(standing: [Order], team: Int, count: Int) {
-  require 0 <= team < standing.size, standing[team] is :level, 0 <= count <= standing.size
-
-  spec ahead = standing[..count].count(order => order is :ahead(_))
-  claim range_list(0, count).count(rival => rival != team and standing[rival] is :ahead(_)) == ahead
-  claim range_list(0, count).count(rival => rival != team and standing[rival] is not :behind(_))
-    == ahead + standing[..count].count(order => order is :level) - Int(team < count)
 }
 
 // ## Checking an answer

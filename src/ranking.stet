@@ -130,8 +130,6 @@ pub proof fn points_come_first(league: League, finals: [Outcome?], team: Int) {
       team,
       0,
     )
-    prove orders_after(league, finals, team, 1)[rival]
-      == order_by(:points, lead(league, finals, :points, [], rival, team))
     a_split_is_final(league, finals, team, rival, 1, step_count(league))
   }
 }

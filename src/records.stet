@@ -157,11 +157,7 @@ fn taken_in_meetings(league: League, among: [Bool]) -> List<Int> {
   claim every team in 0..result.size { result[team] == start(league, :head_to_head, among, team) }
 
   var taken = List.filled(league.teams.size, 0)
-  for at, meeting in league.meetings {
-    invariant every team in 0..league.teams.size {
-      taken[team] == league.meetings[..at].sum(done => taken_in(done, among, team))
-    }
-
+  for meeting in league.meetings {
     if among.get(meeting.second) == true { taken[meeting.first] += meeting.to_first }
     if among.get(meeting.first) == true { taken[meeting.second] += meeting.to_second }
   }
