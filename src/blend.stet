@@ -4,8 +4,7 @@
 // Each game in turn is shifted toward the outcome that most lowers the squares of the budgets'
 // overflows. Either those fall to nothing, or what's left of them weights the budgets in a way that
 // shows that no ending keeps them all.
-import arrays
-import ./budget { Budget }
+import ./budget { Budget, five_of }
 import ./points { Outcome, Scoring }
 
 // A number for each outcome, in the order of `Outcome.all`.
@@ -62,7 +61,7 @@ pub fn Blend.new(
       scale * F64(picked.sum(((at, outcome)) => budget.games[at][Int(outcome)]) - budget.room)
     for edit game in games {
       if budget.games[game.at] == [0; 5] { continue }
-      loads = arrays.map(budget.games[game.at], load => scale * F64(load))
+      loads = five_of(i => scale * F64(budget.games[game.at][i]))
       game.terms.push(Term { budget: index, loads })
       over += dot(loads, game.shares)
     }
@@ -177,7 +176,7 @@ pub fn Blend.round(edit self) {
 
 fn Open.round(edit self, outcomes: Size, edit excess: List<F64>) {
   // Where it makes no difference, the outcome with the largest share is kept.
-  var costs = arrays.map(@shares, share => -negligible * negligible * share)
+  var costs = five_of(i => -negligible * negligible * @shares[i])
   for term in @terms {
     excess[term.budget] -= dot(term.loads, @shares)
     for i in 0..outcomes {

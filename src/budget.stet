@@ -2,7 +2,6 @@
 // game puts a load on a budget, and the loads have to fit in its room.
 part proofs/budget
 
-import arrays
 import ./league { Game, League }
 import ./limit { Limit }
 import ./points { Outcome }
@@ -11,6 +10,10 @@ import ./records { figures, gain, worth }
 
 // A game's load for each outcome, in the order of `Outcome.all`.
 pub type Loads = [Int; 5]
+
+pub inline fn five_of<T>(item: fn(Int) -> T) -> [T; 5] {
+  [item(0), item(1), item(2), item(3), item(4)]
+}
 
 pub data Budget { games: List<Loads>, room: Int }
 
@@ -66,14 +69,14 @@ fn loads_of(league: League, game: Game, team: Size, limit: Limit) -> Loads {
       == strain(league, game, team, limit, outcome) - strain(league, game, team, limit, :home)
   }
 
-  strains = arrays.map([Outcome.home, :away, :home_ot, :away_ot, :tie], outcome => {
-    awards = worth(league.scoring, limit.stat, outcome)
+  strains = five_of(i => {
+    awards = worth(league.scoring, limit.stat, Outcome.all[i])
     swing = records.gain_from(game, awards, limit.stat, limit.among, limit.rival)
       - records.gain_from(game, awards, limit.stat, limit.among, team)
     if limit.is_above { -swing } else { swing }
   })
 
-  arrays.map(strains, each_strain => each_strain - strains[0])
+  five_of(i => strains[i] - strains[0])
 }
 
 // As in the puzzle, this shows which room can't be used. To be below a team on points, a rival has
@@ -92,7 +95,7 @@ fn Budget.in_largest_unit(self) -> Budget {
 
   if unit <= 1 { return self }
   scaled = Budget {
-    games: @games.map(loads => arrays.map(loads, load => load.floor_div(unit))),
+    games: @games.map(loads => five_of(i => loads[i].floor_div(unit))),
     room: @room.floor_div(unit),
   }
 
@@ -144,7 +147,7 @@ fn Budget.plus(self, other: Budget, weight: u32) -> Budget {
   }
 
   games = List.filled_by(@games.size, at => {
-    arrays.map([0, 1, 2, 3, 4], i => @games[at][i] + Int(weight) * other.games[at][i])
+    five_of(i => @games[at][i] + Int(weight) * other.games[at][i])
   })
 
   total = Budget { games, room: @room + Int(weight) * other.room }
