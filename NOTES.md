@@ -9,8 +9,9 @@ None.
 2. Nobody is told that they're eliminated while some results would save them, or that they've
    clinched while some results would leave them out. That counts the results' effect on tiebreaks.
 3. A search that runs out of time answers undecided. It never eliminates anyone.
-4. Points are counted exactly, by the league's own system, and each game counts once in every record.
-   Restarting, or sending `SHOW`'s sheet back unedited, loses no record and changes no ranking.
+4. Points are counted exactly, by the league's own system, and each game counts once in every
+   record. Restarting, or sending `SHOW`'s sheet back unedited, loses no record and changes no
+   ranking.
 5. A new final score restarts only the questions whose evidence it spoils, and those that are
    undecided, which have no evidence to keep. A team's questions are searched one at a time, so a
    score may also put one off for a more pressing question. The scoreboard is never left showing an
@@ -42,9 +43,9 @@ None.
 - A mistake in a sheet is reported before `stale`. A version is any number of digits, and leading
   zeros don't matter. Anything else is `bad_request`.
 - Every official may change everything, and anyone who can connect may read everything.
-- A search that's running when a score arrives runs on, unless the verdict is now waiting for another
-  question or for none. Its answer is then checked against the new score. One that's put off starts
-  over later.
+- A search that's running when a score arrives runs on, unless the verdict is now waiting for
+  another question or for none. Its answer is then checked against the new score. One that's put off
+  starts over later.
 - With tiebreaks, a question is searched on points first, and then on tiebreaks if it's still open.
   Each gets the whole search time. Searches on tiebreaks leave a core free if there are several, and
   while one runs or waits, each new score has its question tried on points again.
@@ -53,5 +54,5 @@ None.
 - Connections with open calls may take three quarters, rounded down, of those that the server can
   hold. Each counts once, even an official's, until its last call is dropped or gone, or it ends.
 - An `ASK` only gets `full` if nothing else is wrong with it. No open call is closed to make room.
-- A connection with no open calls is closed after five idle minutes, counted from its last request or
-  its last `GONE`. A request, including a whole league, has 30 seconds to arrive.
+- A connection with no open calls is closed after five idle minutes, counted from its last request
+  or its last `GONE`. A request, including a whole league, has 30 seconds to arrive.
