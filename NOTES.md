@@ -15,13 +15,16 @@ None.
 5. A new final score restarts only the questions whose evidence it spoils, and those that are
    undecided, which have no evidence to keep. A team's questions are searched one at a time, so a
    score may also put one off for a more pressing question. The scoreboard is never left showing an
-   answer that the score has made false.
+   answer that the score has made false. The same goes for a score that's taken back, which spoils
+   no example, so a team that's alive stays alive.
 6. Only the league's officials can change the standings, and a confirmed score is never lost unseen.
    A sheet with a version only replaces the very standings that `SHOW` gave with that version, and
-   only a sheet without one replaces anything else.
+   only a sheet without one replaces anything else. An `UNDO` only takes back the outcome it names.
 7. However many calls scoreboards open, they leave room for an official to connect.
 8. Verdicts, examples and `TABLE` use one ranking, and a tiebreak never lifts a team over one with
    more points.
+9. After an `UNDO`, every team's points and records are exactly what they'd be if that score had
+   never been sent, and every other game's score is kept. An `UNDO` that got `OK` survives a crash.
 
 ## Other rules
 - There's one table, with no divisions or wild cards, and a server holds one league. The teams that
@@ -36,8 +39,9 @@ None.
 - Only a sheet with a `tiebreak` setting has room for `MET` lines before it's `too_long`.
 - A score is kept as its outcome, not its goals. Sending 4 1 after 3 2 is the same score again.
 - A level score is a tie, with or without `OT`.
-- The version goes up when a game gets its score and when a league is accepted, and at no other
-  time. It never returns to an earlier value, even after a crash.
+- The version goes up when a game gets its score, when a score is taken back and when a league is
+  accepted, and at no other time. It never returns to an earlier value, even after a crash. So a
+  sheet from before a `FINAL` and its `UNDO` is stale, though the standings are the same again.
 - Versions aren't consecutive. They keep up with the clock's milliseconds, so that a new server or a
   restored backup doesn't repeat those on old sheets. A league that was saved without one is at 0.
 - A mistake in a sheet is reported before `stale`. A version is any number of digits, and leading
@@ -46,6 +50,13 @@ None.
 - A search that's running when a score arrives runs on, unless the verdict is now waiting for
   another question or for none. Its answer is then checked against the new score. One that's put off
   starts over later.
+- A goal that was shown to be impossible rests on all the scores that were in at that time. Taking
+  back one of those has the question asked again, so a team that was `clinched`, `tiebreak` or
+  `eliminated` may be `searching` for a while. Taking back a later score leaves the answer alone.
+- An `UNDO` starts a running search over just if that search began with the score in. Like a score,
+  it has every `undecided` question tried again.
+- After an `UNDO`, an example keeps the outcome that was taken back as its result for that game. A
+  call is told again if its last line gave results that lack the game, or have another outcome.
 - With tiebreaks, a question is searched on points first, and then on tiebreaks if it's still open.
   Each gets the whole search time. Searches on tiebreaks leave a core free if there are several, and
   while one runs or waits, each new score has its question tried on points again.
