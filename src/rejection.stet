@@ -17,6 +17,8 @@ pub type Rejection =
   | unknown_game
   | no_ties        // The score is level, and the league's games can't end that way.
   | already_final  // The game has a different outcome already.
+  | not_final      // The game has no score to take back.
+  | other_score    // The game's score isn't the one that was to be taken back.
   | stale          // The sheet's version isn't the current one.
   | full           // As many connections have open calls as may.
 

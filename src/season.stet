@@ -27,7 +27,7 @@ pub fn Season.new(take league: League) -> Season {
 pub fn Season.record(edit self, game: Size, outcome: Outcome) -> Bool fails Rejection {
   require game < @finals.size
 
-  // **Scores.** A game's first score is accepted, and nothing ever changes it or another game's.
+  // **Scores.** A game's first score is accepted, and no score changes it or another game's.
   claim succeeds
     == (@league.scoring.allows(outcome) and (old @finals[game] else outcome) == outcome)
   claim if succeeds { result == (old @finals[game] is none) }
@@ -42,6 +42,21 @@ pub fn Season.record(edit self, game: Size, outcome: Outcome) -> Bool fails Reje
 
   @finals[game] = outcome
   true
+}
+
+// Takes back a score, so that its game is still to be played.
+pub fn Season.undo(edit self, game: Size, outcome: Outcome) fails Rejection {
+  require game < @finals.size
+
+  // **Taking back.** Only the outcome that a game has can be taken back, and nothing else changes.
+  claim succeeds == (old @finals[game] == outcome)
+  claim @league == old @league
+  claim @finals == if succeeds { (old @finals).with_item_at(game, none) } else { old @finals }
+
+  if not @league.scoring.allows(outcome) { fail Rejection.no_ties }
+  final = @finals[game] else fail Rejection.not_final
+  if final != outcome { fail Rejection.other_score }
+  @finals[game] = none
 }
 
 // A team's points, if each game that's left is worth `unplayed` to both of its teams.

@@ -32,3 +32,24 @@ test "a season only follows one whose league and scores it has kept" {
   expect not away_win.follows(home_win)
   expect not fixtures.hidden_elimination().follows(fixtures.town())
 }
+
+test "taking back a score leaves the season as if it had never been sent" {
+  var season = fixtures.town(), without = fixtures.town()
+  _ = season.record(1, :home_ot)
+  _ = season.record(2, :home)
+  _ = without.record(2, :home)
+  season.undo(1, :home_ot)
+  expect season == without
+  expect season.standings() == [3000, 2000, 2100, 1000]
+  expect season.record(1, :away)
+}
+
+test "only the outcome that a game has can be taken back" {
+  var season = fixtures.town()
+  _ = season.record(1, :home_ot)
+  before = copy season
+  expect season.undo(0, :home) fails :not_final
+  expect season.undo(1, each(:home, :away, :away_ot)) fails :other_score
+  expect season.undo(each(0, 1), :tie) fails :no_ties
+  expect season == before
+}
