@@ -2,19 +2,24 @@
 import ./bounds
 import ./finding { Finding }
 import ./points { Outcome }
-import ./questions { Goal, Question, Results, check_example, is_example, is_impossible }
+import ./questions {
+  Goal, Question, Results, check_example, is_example, is_impossible, is_ruled_out_by,
+}
 import ./rejection { Rejection }
-import ./season { Season }
+import ./season { Finals, Season }
 
 // How a question was shown to have no example.
 pub type Method = bounds | search
 
-pub type Answer = yes(Results) | no(Method) | searching | undecided
+// A no rests on the scores that were in when it was shown, and on none that came later.
+pub type Answer = yes(Results) | no(method: Method, rests_on: Finals) | searching | undecided
 
 pub spec fn is_right(season: Season, question: Question, answer: Answer) -> Bool {
   match answer {
     :yes(results) => is_example(season, question, results)
-    :no(_) => is_impossible(season, question)
+    :no(_, scores) => is_impossible(season, question)
+      and season.includes(scores)
+      and is_ruled_out_by(season.league, scores, question)
     :searching | :undecided => true
   }
 }
@@ -131,7 +136,7 @@ fn first_answer(season: Season, question: Question) -> Answer {
   require question.team < season.league.teams.size
   claim is_right(season, question, result) and result is not :undecided
 
-  if bounds.rules_out(season, question) { return :no(:bounds) }
+  if bounds.rules_out(season, question) { return :no(:bounds, season.finals) }
   if bounds.obvious_example(season, question) is some(results) { :yes(results) } else { :searching }
 }
 
@@ -152,7 +157,7 @@ pub spec fn is_kept_unless_spoiled(
   after: Answer,
 ) -> Bool {
   match before {
-    :no(_) => after == before
+    :no(_, _) => after == before
     :yes(results) => results.size == season.finals.size
       and if is_example(season, question, season.with_finals(results)) {
         after is :yes(kept) and kept == season.with_finals(results)
@@ -170,7 +175,7 @@ fn carry_over(earlier: Season, season: Season, question: Question, answer: Answe
   claim is_kept_unless_spoiled(season, question, answer, result)
 
   match answer {
-    :no(_) => return answer
+    :no(_, _) => return answer
     :yes(results) => {
       updated = season.with_finals(results)
       if check_example(season, question, updated) { return :yes(updated) }

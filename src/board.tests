@@ -18,7 +18,7 @@ test "an example stays if the score is the one that it had, or one that works as
 test "an example that a score spoils is dropped, and its question is asked again" {
   board = after(Board(fixtures.town()), 1, :home)
   expect board.answer(otters_through) == :yes([:home, :home, :away])
-  expect after(board, 0, :away).answer(otters_through) == :no(:bounds)
+  expect after(board, 0, :away).answer(otters_through) == :no(:bounds, [:away, :home, none])
 }
 
 test "a score that's sent again changes nothing" {
@@ -36,7 +36,7 @@ test "as a season is played out, no answer is wrong, and in the end none is open
     for question in model.all_questions(board.season) {
       match board.answer(question) {
         :yes(results) => expect model.shows(board.season, question, results)
-        :no(_) => expect not reachable.has(question)
+        :no(_, _) => expect not reachable.has(question)
         :searching | :undecided => expect not is_over
       }
     }
@@ -56,8 +56,9 @@ fn with_finding(board: Board, finding: Finding) -> Board {
 test "a no from a search outlasts later scores, even those that came in as it ran" {
   board = Board(fixtures.hidden_elimination())
   finding = Finding.by_search(board.season, hawks_level)
-  expect after(with_finding(board, finding), 1, :home).answer(hawks_level) == :no(:search)
-  expect with_finding(after(board, 1, :home), finding).answer(hawks_level) == :no(:search)
+  no = Answer.no(:search, rests_on: [none, none])
+  expect after(with_finding(board, finding), 1, :home).answer(hawks_level) == no
+  expect with_finding(after(board, 1, :home), finding).answer(hawks_level) == no
 }
 
 test "an undecided question is tried again after a score" {

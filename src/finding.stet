@@ -19,11 +19,11 @@ pub type Finding {
 pub fn Finding.by_search(season: Season, question: Question) -> Finding {
   require question.team < season.league.teams.size
   claim result.season == season and result.question == question
-  claim result.answer is :yes(_) | :no(:search)
+  claim result.answer is :yes(_) | :no(:search, _)
 
   answer: Answer = match search.find_example(season, question) {
     some(results) => :yes(results)
-    none => :no(:search)
+    none => :no(:search, season.finals)
   }
 
   Finding { season, question, answer }
@@ -36,7 +36,7 @@ pub fn Finding.by_points(season: Season, question: Question) -> Finding? {
 
   match search.try_points(season, question) {
     :found(results) => Finding { season, question, answer: :yes(results) }
-    :impossible => Finding { season, question, answer: :no(:search) }
+    :impossible => Finding { season, question, answer: :no(:search, season.finals) }
     :open(_) => none
   }
 }

@@ -60,6 +60,13 @@ pub spec fn is_impossible(season: Season, question: Question) -> Bool {
   every results: Results { not is_example(season, question, results) }
 }
 
+// Whether these scores alone put the goal out of reach, however the other games end.
+pub spec fn is_ruled_out_by(league: League, scores: [Outcome?], question: Question) -> Bool {
+  every results: Results {
+    not (completes(league, scores, results) and ends_at_goal(league, question, results))
+  }
+}
+
 // **One ranking.** Once the results are in, a team's rank in TABLE is within the spots just if it's
 // at least level for one. It's through just if all the teams that share its rank fit in too.
 pub proof fn goals_follow_the_table(league: League, results: [Outcome], team: Size) {

@@ -5,11 +5,10 @@ import ./league { League }
 import ./points { Award, Awards, Outcome }
 import ./rejection { Rejection }
 
-pub type Season {
-  pub readonly league: League,
-  // There's one for each game, which is none until it's played.
-  pub readonly finals: List<Outcome?>,
-}
+// There's one for each game, which is none until it's played.
+pub type Finals = List<Outcome?>
+
+pub type Season { pub readonly league: League, pub readonly finals: Finals }
   where finals.size == league.games.size,
     every final in finals { league.scoring.allows(final else :home) }
 
@@ -19,7 +18,7 @@ pub fn Season.new(take league: League) -> Season {
   claim result.league == old league and every final in result.finals { final is none }
   claim every team, entry in result.league.teams { result.total(team, 0) == entry.points }
 
-  finals = List<Outcome?>.filled(league.games.size, none)
+  finals = Finals.filled(league.games.size, none)
   Season { league, finals }
 }
 
@@ -79,10 +78,15 @@ pub fn Season.awards(self, final: Outcome?, unplayed: Award) -> Awards {
   @league.scoring.awards(outcome)
 }
 
+// Whether this season has all of these scores, and perhaps some more.
+pub spec fn Season.includes(self, scores: [Outcome?]) -> Bool {
+  scores.size == @finals.size
+    and every game, final in scores { final is none or @finals[game] == final }
+}
+
 // Whether this is the earlier season, with perhaps some more scores.
 pub spec fn Season.keeps_scores_of(self, earlier: Season) -> Bool {
-  @league == earlier.league
-    and every game, final in earlier.finals { final is none or @finals[game] == final }
+  @league == earlier.league and @includes(earlier.finals)
 }
 
 pub fn Season.follows(self, earlier: Season) -> Bool {

@@ -67,12 +67,12 @@ pub fn of(board: Board, team: Size) -> Verdict {
   level = board.answer(Question { team, goal: :level })
   miss = board.answer(Question { team, goal: :miss })
   match (through, level, miss) {
-    (_, :no(method), _) => :eliminated(method)
-    (:yes(good), _, :no(method)) => :clinched(method, good)
+    (_, :no(method, _), _) => :eliminated(method)
+    (:yes(good), _, :no(method, _)) => :clinched(method, good)
     (:yes(good), _, :yes(bad)) => :alive(good, bad)
     (:yes(good), _, :searching) => :searching(good)
     (:yes(good), _, :undecided) => :undecided(good)
-    (:no(method), :yes(results), _) => :tiebreak(method, results)
+    (:no(method, _), :yes(results), _) => :tiebreak(method, results)
     (:searching, _, _) | (_, :searching, _) => :searching(none)
     (:undecided, _, _) | (_, :undecided, _) => :undecided(none)
   }
