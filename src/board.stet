@@ -1,4 +1,5 @@
-// What's known about every team's questions, and how that carries over when a score comes in.
+// What's known about every team's questions, and how that carries over when a score comes in or is
+// taken back.
 import ./bounds
 import ./finding { Finding }
 import ./points { Outcome }
@@ -84,6 +85,26 @@ pub fn Board.after_final(self, game: Size, outcome: Outcome) -> Board? fails Rej
 
   entries = @entries.map(entry => {
     Entry { ..entry, answer: carry_over(@season, season, entry.question, entry.answer) }
+  })
+
+  Board { season, entries }
+}
+
+// Returns the board once a score has been taken back.
+pub fn Board.after_undo(self, game: Size, outcome: Outcome) -> Board fails Rejection {
+  require game < @season.finals.size
+
+  claim succeeds == (@season.finals[game] == outcome)
+  claim if succeeds { result.season.is_without_score(@season, game) }
+
+  // **Slips.** Taking a score back leaves in place every answer that didn't rest on it.
+  claim if succeeds { result.keeps_answers_without(self, game) }
+
+  var season = copy @season
+  season.undo(game, outcome)
+
+  entries = @entries.map(entry => {
+    Entry { ..entry, answer: carry_back(@season, season, game, entry.question, entry.answer) }
   })
 
   Board { season, entries }
@@ -184,4 +205,40 @@ fn carry_over(earlier: Season, season: Season, question: Question, answer: Answe
   }
 
   first_answer(season, question)
+}
+
+// Whether this is the earlier board less one score, with every answer that didn't rest on it. No
+// example does, since taking a score back only adds endings. The other questions are tried again.
+pub spec fn Board.keeps_answers_without(self, earlier: Board, game: Size) -> Bool {
+  @season.is_without_score(earlier.season, game) and every at, entry in earlier.entries {
+    @entries[at].question == entry.question
+      and if stands_without(entry.answer, game) {
+        @entries[at].answer == entry.answer
+      } else {
+        @entries[at].answer is not :undecided
+      }
+  }
+}
+
+pub spec fn stands_without(answer: Answer, game: Size) -> Bool {
+  answer is :yes(_) or (answer is :no(_, scores) and game < scores.size and scores[game] is none)
+}
+
+fn carry_back(
+  earlier: Season,
+  season: Season,
+  game: Size,
+  question: Question,
+  answer: Answer,
+) -> Answer {
+  require question.team < season.league.teams.size
+  proved require season.is_without_score(earlier, game) and is_right(earlier, question, answer)
+  claim is_right(season, question, result)
+  claim if stands_without(answer, game) { result == answer } else { result is not :undecided }
+
+  match answer {
+    :yes(_) => answer
+    :no(_, scores) if scores[game] is none => answer
+    :no(_, _) | :searching | :undecided => first_answer(season, question)
+  }
 }

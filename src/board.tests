@@ -82,3 +82,42 @@ test "a finding changes its own question's answer, and no other" {
     expect (next.answer(question) != board.answer(question)) == (question == hawks_level)
   }
 }
+
+// ## Taking a score back
+
+test "an example stays when a score is taken back, and a no that rested on the score goes" {
+  board = after(after(Board(fixtures.town()), 1, :home), 0, :away)
+  hawks_through = Question { team: 2, goal: :through }
+  expect board.answer(otters_through) is :no(_, _)
+
+  undone = board.after_undo(0, :away)
+  expect undone.answer(otters_through) == :yes([:home, :home, :away])
+  expect undone.answer(hawks_through) == :yes([:away, :home, :home])
+}
+
+test "a no from a search outlasts a slip that came after the search began" {
+  board = Board(fixtures.hidden_elimination())
+  finding = Finding.by_search(board.season, hawks_level)
+  slipped = after(board, 1, :home)
+  for undone in [
+    after(with_finding(board, finding), 1, :home).after_undo(1, :home),
+    with_finding(slipped, finding).after_undo(1, :home),
+    with_finding(slipped.after_undo(1, :home), finding),
+  ] {
+    expect undone.answer(hawks_level) == :no(:search, [none, none])
+  }
+}
+
+test "a no from a search that counted on a score is dropped with it, even if it comes in later" {
+  board = after(Board(fixtures.hidden_elimination()), 1, :home)
+  finding = Finding.by_search(board.season, hawks_level)
+  expect with_finding(board, finding).after_undo(1, :home).answer(hawks_level) == :searching
+  expect board.after_undo(1, :home).after_search(finding) is none
+  expect after(board.after_undo(1, :home), 1, :away).after_search(finding) is none
+}
+
+test "an undecided question is tried again after a score is taken back" {
+  board = after(Board(fixtures.hidden_elimination()), 1, :home)
+  undecided = with_finding(board, Finding.undecided(board.season, hawks_level))
+  expect undecided.after_undo(1, :home).answer(hawks_level) == :searching
+}

@@ -103,6 +103,13 @@ pub fn next_score(season: Season, edit rng: random.Rng) -> (Size, Outcome) {
   (left[rng.below(left.size)], outcomes[rng.below(outcomes.size)])
 }
 
+// Picks a game that has been played, if there is one, and gives its outcome.
+pub fn played_score(season: Season, edit rng: random.Rng) -> (Size, Outcome)? {
+  played = List.filled_by(season.finals.size, at => at).filter(at => season.finals[at] is not none)
+  game = Size(try rng.choice(played))
+  (game, try season.finals[game])
+}
+
 // The hawks lead, but can't finish first: one of the two teams behind them has to win g1.
 pub fn hidden_elimination() -> Season {
   season_of(

@@ -89,6 +89,14 @@ pub spec fn Season.keeps_scores_of(self, earlier: Season) -> Bool {
   @league == earlier.league and @includes(earlier.finals)
 }
 
+// Whether this is the earlier season, but with one game that had a score still to be played.
+pub spec fn Season.is_without_score(self, earlier: Season, game: Size) -> Bool {
+  game < earlier.finals.size
+    and earlier.finals[game] is not none
+    and @league == earlier.league
+    and @finals == earlier.finals.with_item_at(game, none)
+}
+
 pub fn Season.follows(self, earlier: Season) -> Bool {
   claim result == @keeps_scores_of(earlier)
 

@@ -66,6 +66,22 @@ test "a team that may have clinched is still shown how it can get through" {
   expect lines(settled(board, Finding.by_search))[0] == "CALL a clinched by=search through=g1:home"
 }
 
+fn expect_right_verdicts(board: Board) {
+  reachable = model.reachable(board.season)
+  for team in 0..board.season.league.teams.size {
+    verdict = of(board, team)
+    if not reachable.has(Question { team, goal: :miss }) {
+      expect verdict is :clinched(_, _)
+    } else if reachable.has(Question { team, goal: :through }) {
+      expect verdict is :alive(_, _)
+    } else if reachable.has(Question { team, goal: :level }) {
+      expect verdict is :tiebreak(_, _)
+    } else {
+      expect verdict is :eliminated(_)
+    }
+  }
+}
+
 test "all season long, every team gets the verdict that playing out every ending gives" (
   seed: Int,
   has_tiebreaks: Bool,
@@ -73,23 +89,39 @@ test "all season long, every team gets the verdict that playing out every ending
   var board = Board(fixtures.close_race(seed, has_tiebreaks)), rng = random.new(seed)
   loop {
     board = settled(board, Finding.by_search)
-    reachable = model.reachable(board.season)
-    for team in 0..board.season.league.teams.size {
-      verdict = of(board, team)
-      if not reachable.has(Question { team, goal: :miss }) {
-        expect verdict is :clinched(_, _)
-      } else if reachable.has(Question { team, goal: :through }) {
-        expect verdict is :alive(_, _)
-      } else if reachable.has(Question { team, goal: :level }) {
-        expect verdict is :tiebreak(_, _)
-      } else {
-        expect verdict is :eliminated(_)
-      }
-    }
-
+    expect_right_verdicts(board)
     if not board.season.finals.has(none) { return }
     (game, outcome) = fixtures.next_score(board.season, edit rng)
     board = board.after_final(game, outcome) else panic("the score is new")
+  }
+}
+
+type Undos = List<Bool> where it.size <= 10
+
+test "as scores come and go in any order, verdicts are right, and a team that's alive stays alive" (
+  seed: Int,
+  has_tiebreaks: Bool,
+  undos: Undos,
+) {
+  var rng = random.new(seed)
+  var board = settled(Board(fixtures.close_race(seed, has_tiebreaks)), Finding.by_search)
+  for is_undo in undos {
+    // The model plays out every ending, so no more games are left than a close race starts with.
+    left = board.season.finals.count(final => final is none)
+    if is_undo and left < 5 and fixtures.played_score(board.season, edit rng) is some(score) {
+      undone = board.after_undo(score.0, score.1)
+      for team in 0..board.season.league.teams.size {
+        if of(board, team) is :alive(_, _) { expect of(undone, team) == of(board, team) }
+      }
+
+      board = undone
+    } else if left > 0 {
+      (game, outcome) = fixtures.next_score(board.season, edit rng)
+      board = board.after_final(game, outcome) else panic("the score is new")
+    }
+
+    board = settled(board, Finding.by_search)
+    expect_right_verdicts(board)
   }
 }
 
