@@ -4,11 +4,20 @@ import ./call_line { tells, verdict_words }
 import ./places { Place, Places }
 import ./points { Outcome }
 import ./rejection { Rejection }
+import ./season { Finals, Season }
 import ./state { Snapshot }
 import ./verdict { Verdict, is_true, is_unspoiled }
 
-// The last thing that a call was told.
-pub data Told { edition: Int, verdict: Verdict }
+// The last thing that a call was told. Its line left out the games that had `finals` by then.
+pub data Told { edition: Int, verdict: Verdict, finals: Finals }
+
+// Whether the line's results, if it had any, named every game that's now left. They don't once a
+// score from before that line has been taken back.
+pub fn Told.lists_games_left(self, season: Season) -> Bool {
+  if @verdict is :eliminated(_) | :searching(none) | :undecided(none) { return true }
+  @finals.size == season.finals.size
+    and every game, final in season.finals { final is not none or @finals[game] is none }
+}
 
 pub type Calls { pub readonly by_team: Map<Text, Told> = Map(), place: Place? = none }
   // **Places.** A connection holds one place while it has any calls, and none otherwise.
@@ -21,6 +30,7 @@ pub spec fn Calls.is_up_to_date(self, snapshot: Snapshot, name: Str) -> Bool {
   team = snapshot.board.season.league.find_team(name) else return false
   told.edition == snapshot.edition
     and told.verdict.agrees_with(verdict.of(snapshot.board, team), snapshot.board.season)
+    and told.lists_games_left(snapshot.board.season)
 }
 
 // Whether the line gives the team a true verdict, and that's the one that the call remembers.
@@ -28,7 +38,9 @@ pub spec fn Calls.has_told(self, line: Str, snapshot: Snapshot, name: Str) -> Bo
   season = snapshot.board.season
   told = @by_team.get(name) else return false
   team = season.league.find_team(name) else return false
-  tells(line, season, team, told.verdict) and is_true(season, team, told.verdict)
+  tells(line, season, team, told.verdict)
+    and is_true(season, team, told.verdict)
+    and told.finals == season.finals
 }
 
 pub spec fn Calls.differs_only_at(self, earlier: Calls, name: Str) -> Bool {
@@ -107,7 +119,11 @@ pub fn Calls.news(edit self, snapshot: Snapshot, name: Str) -> Text? {
 
   told = @by_team.get(name) else panic("the call is open")
   current = verdict.of(snapshot.board, team)
-  if told.edition == snapshot.edition and told.verdict.agrees_with(current, season) { return none }
+  if told.edition == snapshot.edition
+      and told.verdict.agrees_with(current, season)
+      and told.lists_games_left(season) {
+    return none
+  }
 
   tell(edit @by_team, snapshot, name, team, current)
 }
@@ -119,8 +135,9 @@ fn tell(
   team: Size,
   current: Verdict,
 ) -> Text {
-  by_team[name] = Told { edition: snapshot.edition, verdict: current }
-  call_line.write(snapshot.board.season, team, current)
+  season = snapshot.board.season
+  by_team[name] = Told { edition: snapshot.edition, verdict: current, finals: season.finals }
+  call_line.write(season, team, current)
 }
 
 // **No needless news.** A call stays up to date, and so is told nothing, over a score that doesn't

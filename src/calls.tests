@@ -35,3 +35,27 @@ test "a call is answered afresh for a new league, even if its verdict is the sam
   line = calls.open(snapshot_of(board), "wolves")
   expect calls.news(snapshot_of(board, edition: 2), "wolves") == line
 }
+
+test "when a score is taken back, a call is told again if its results lack that game" {
+  scored = Board(fixtures.town()).after_final(1, :home_ot) else panic("the score is new")
+  var calls = Calls()
+  expect calls.open(snapshot_of(scored), "bears")
+    == "CALL bears clinched by=bounds through=g1:away,g3:away"
+  _ = calls.open(snapshot_of(scored), "wolves")
+
+  undone = snapshot_of(scored.after_undo(1, :home_ot))
+  expect calls.news(undone, "bears")
+    == "CALL bears clinched by=bounds through=g1:away,g2:home_ot,g3:away"
+  expect calls.news(undone, "bears") is none
+  expect calls.news(undone, "wolves") is none
+}
+
+test "a call whose results already had the outcome that's taken back is told nothing" {
+  board = Board(fixtures.town())
+  var calls = Calls()
+  expect calls.open(snapshot_of(board), "bears").ends_with(" through=g1:away,g2:home,g3:away")
+
+  scored = board.after_final(1, :home) else panic("the score is new")
+  expect calls.news(snapshot_of(scored), "bears") is none
+  expect calls.news(snapshot_of(scored.after_undo(1, :home)), "bears") is none
+}
