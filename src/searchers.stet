@@ -70,13 +70,18 @@ fn retry_on_points(limit: Duration, start: Snapshot, question: Question) -> Find
 // Whether to give up on a search that began at `start`.
 fn should_stop(question: Question, start: Snapshot, now: Snapshot) -> Bool {
   // A score doesn't stop the search that a verdict is waiting for, and no search outlives its use.
-  claim if now.edition == start.edition and question.team < now.board.season.league.teams.size {
+  // It's of no use once a score that it began with has been taken back.
+  claim if now.edition == start.edition
+      and question.team < now.board.season.league.teams.size
+      and now.board.season.includes(start.board.season.finals) {
     result == (verdict.next_question(now.board, question.team) != question)
   } else {
     result
   }
 
-  now.edition != start.edition or next_question(now, question.team) != question
+  now.edition != start.edition
+    or next_question(now, question.team) != question
+    or not now.board.season.has_scores(start.board.season.finals)
 }
 
 fn next_question(snapshot: Snapshot, team: Size) -> Question? {

@@ -100,8 +100,14 @@ pub spec fn Season.is_without_score(self, earlier: Season, game: Size) -> Bool {
 pub fn Season.follows(self, earlier: Season) -> Bool {
   claim result == @keeps_scores_of(earlier)
 
-  if @league != earlier.league { return false }
-  for game, final in earlier.finals {
+  @league == earlier.league and @has_scores(earlier.finals)
+}
+
+pub fn Season.has_scores(self, scores: [Outcome?]) -> Bool {
+  claim result == @includes(scores)
+
+  if scores.size != @finals.size { return false }
+  for game, final in scores {
     if final is not none and @finals[game] != final { return false }
   }
 
