@@ -6,5 +6,5 @@ limits src/main.stet
   may read $BACKUP_SENT
   may edit $--data, data
   nobody may use saved_state.Tx.skip_proof
-  only src/official may use src/state.State.set_league, src/state.State.record_final
+  only src/official may use src/state.State.set_league, src/state.State.record_final, src/state.State.undo_final
   only src/main, test/run may use settings

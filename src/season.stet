@@ -97,6 +97,15 @@ pub spec fn Season.is_without_score(self, earlier: Season, game: Size) -> Bool {
     and @finals == earlier.finals.with_item_at(game, none)
 }
 
+pub fn Season.lacks_only(self, earlier: Season, game: Size) -> Bool {
+  claim result == @is_without_score(earlier, game)
+
+  if game >= earlier.finals.size or earlier.finals[game] is none { return false }
+  var finals = copy earlier.finals
+  finals[game] = none
+  @league == earlier.league and @finals == finals
+}
+
 pub fn Season.follows(self, earlier: Season) -> Bool {
   claim result == @keeps_scores_of(earlier)
 

@@ -12,8 +12,8 @@ import ./sheet { Sheet }
 const only_row = 0
 
 // The board at one moment. `edition` goes up when the league is replaced, and `revision` goes up at
-// every change.
-pub data Snapshot { board: Frozen<Board>, edition: Int, revision: Int }
+// every change. `undone` is the game whose score this revision took back, if it did that.
+pub data Snapshot { board: Frozen<Board>, edition: Int, revision: Int, undone: Size? = none }
 
 pub type State {
   seasons: store.Table<Int, Season> = store.Table(max_rows: 1),
@@ -31,12 +31,18 @@ pub State is saved_state.Stored {
     is_current = after.latest()?.board.season == after.seasons.get(only_row)
     tx.guard_rule("the answers are for the season that's saved", is_current)
 
+    undone = if after.revision() > before.revision() { after.latest()?.undone } else { none }
     keeps_scores = after.edition() > before.edition()
       or after.seasons.all_old_rows(
         before.seasons,
-        earlier => after.seasons.get(only_row) is some(season) and season.follows(earlier),
+        earlier => after.seasons.get(only_row) is some(season)
+          and if undone is some(game) {
+            season.lacks_only(earlier, game)
+          } else {
+            season.follows(earlier)
+          },
       )
-    tx.guard_rule("a score is kept until the league is replaced", keeps_scores)
+    tx.guard_rule("a score is kept until it's taken back or the league is replaced", keeps_scores)
 
     has_changed = after.edition() > before.edition()
       or after.seasons.get(only_row) != before.seasons.get(only_row)
@@ -160,6 +166,38 @@ pub spec fn accepts(season: Season, name: Str, outcome: Outcome) -> Bool {
   season.league.scoring.allows(outcome) and (season.finals[game] else outcome) == outcome
 }
 
+pub fn State.undo_final(edit self, name: Str, outcome: Outcome, time: Moment) fails Rejection {
+  // **Taking a score back.** That's done just if the league has that game, with that outcome. The
+  // saved season then has no score for it, and is otherwise the same.
+  claim succeeds
+    == (old @shown() is some(earlier)
+      and earlier.board.season.league.find_game(name) is some(game)
+      and earlier.board.season.finals[game] == outcome)
+  claim if succeeds and old @is_valid() {
+    old @saved_season() is some(earlier)
+      and earlier.league.find_game(name) is some(game)
+      and @saved_season() is some(season)
+      and season.is_without_score(earlier, game)
+  }
+
+  claim if fails { identical(self, old self) }
+
+  // The board keeps its edition, and the answers that didn't rest on the score.
+  claim if succeeds {
+    old @shown() is some(earlier)
+      and earlier.board.season.league.find_game(name) is some(game)
+      and @shown() is some(now)
+      and now.edition == earlier.edition
+      and now.board.keeps_answers_without(earlier.board, game)
+  }
+
+  Snapshot { board, edition, .. } = @snapshot()
+  game = board.season.league.find_game(name) else fail Rejection.unknown_game
+  next = board.after_undo(game, outcome)
+  @save(next.season, time)
+  @publish(next, edition, undone: game)
+}
+
 pub fn State.record_finding(edit self, finding: Finding) {
   // **Saving a finding.** It goes on the board if the board takes it, and never touches the season.
   claim identical(@seasons, old @seasons)
@@ -179,9 +217,9 @@ fn State.save(edit self, season: Season, time: Moment) {
   @version = max(@version + 1, time.ms())
 }
 
-fn State.publish(edit self, take board: Board, edition: Int) {
+fn State.publish(edit self, take board: Board, edition: Int, undone: Size? = none) {
   revision = @revision() + 1
-  @snapshots.put(only_row, Snapshot { board: Frozen.of(board), edition, revision })
+  @snapshots.put(only_row, Snapshot { board: Frozen.of(board), edition, revision, undone })
 }
 
 // Returns a watch that's due once the board has changed since this revision.

@@ -42,6 +42,20 @@ test "a score can't be lost or changed, unless the league is replaced" {
   expect is_allowed(state => state.set_league(town_sheet(), noon))
 }
 
+test "a change that takes a score back may drop that one, and do nothing else to the season" {
+  expect is_allowed(state => state.undo_final("g1", :home, noon))
+
+  var changed = fixtures.town(), added = fixtures.town()
+  _ = changed.record(0, :away)
+  _ = added.record(1, :away)
+  (season, game) =
+    each((fixtures.town(), 1), (changed, 0), (added, 0), (fixtures.hidden_elimination(), 0))
+  expect not is_allowed(state => {
+    state.save(season, noon)
+    state.publish(Board(season), state.edition(), undone: Size(game))
+  })
+}
+
 test "a score can't be saved without its board, nor a board without its score" {
   board = sample().snapshot().board.after_final(1, :away) else panic("the score is new")
   expect not is_allowed(state => state.save(board.season, noon))
@@ -49,12 +63,12 @@ test "a score can't be saved without its board, nor a board without its score" {
   expect is_allowed(state => state.overwrite(board.season))
 }
 
-test "the version has to go up with a score or a league, and may not move otherwise" {
+test "the version has to go up with a score, an undo or a league, and may not move otherwise" {
   expect not is_allowed(state => {
-    if each(true, false) {
-      state.record_final("g2", :away, noon)
-    } else {
-      state.set_league(town_sheet(), noon)
+    match each(0..3) {
+      0 => state.record_final("g2", :away, noon)
+      1 => state.undo_final("g1", :home, noon)
+      else => state.set_league(town_sheet(), noon)
     }
 
     state.version = sample().version - each(0, 1)
