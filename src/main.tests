@@ -117,7 +117,7 @@ fn replies_to_stranger(name: Str) -> List<Text> {
     "ann",
   ]
   requests = near_misses.map(guess => "AUTH {guess}")
-    + ["AUTH", "SHOW", "TABLE", ask_all, "FINAL g1 3 2", town, "HELP"]
+    + ["AUTH", "SHOW", "TABLE", ask_all, "FINAL g1 3 2", "UNDO g1 3 2", town, "HELP"]
   List.filled_by(requests.size, at => send("{name}-{at}", requests[at]))
 }
 
@@ -979,6 +979,144 @@ test "a sheet with tiebreaks has room for a line for every pair, and then it's t
     longest = "LEAGUE spots=1 win=2 tiebreak=wins\n" + "TEAM a 0\n".repeat(6_081)
     expect send("official", "{longest}END") == "ERR duplicate line=3"
     expect send("official", "{longest}TEAM a 0\nEND") == "ERR too_long"
+  })
+}
+
+// ## Taking a score back
+
+// What SHOW gives after its first line.
+fn standings(connection: Str) -> Text {
+  send(connection, "SHOW").cut('\n').1 else panic("there's no sheet")
+}
+
+test "a score that's taken back leaves its game to be played, in its old place, with any score" {
+  with_town(() => {
+    expect send("official", "FINAL g2 3 2 OT\nUNDO g2 3 2 OT") == "OK\nOK"
+    expect standings("official") == """
+      TEAM bears 30
+      TEAM otters 20
+      TEAM hawks 19
+      TEAM wolves 10
+      GAME g1 otters hawks
+      GAME g2 bears otters
+      GAME g3 hawks wolves
+      END
+      """
+    expect send("fan", "ASK hawks").starts_with("CALL hawks alive ")
+
+    expect send("official", "FINAL g2 2 3 OT") == "OK"
+    expect send("official", "TABLE")
+      == "ROW 1 bears 31\nROW 2 otters 22\nROW 3 hawks 19\nROW 4 wolves 10\nEND"
+
+    before = send("official", "SHOW")
+    expect send("official", "UNDO g2 3 2 OT\nUNDO g2 2 3\nUNDO g1 3 1")
+      == "ERR other_score\nERR other_score\nERR not_final"
+    expect send("official", "SHOW") == before
+    expect send("official", "UNDO g2 4 5 OT\nUNDO g2 4 5 OT") == "OK\nERR not_final"
+  })
+}
+
+test "a rejected UNDO is told why as a FINAL would be, and changes nothing" {
+  with_server(() => {
+    expect send("official", "UNDO g2 3 2 OT") == "ERR no_league"
+    expect send("official", "{town}\nFINAL g2 3 2 OT") == "OK\nOK"
+    before = send("official", "SHOW")
+    for (request, reason) in [
+      ("UNDO g9 1 0", "unknown_game"),
+      ("UNDO g9 2 2", "unknown_game"),
+      ("UNDO", "bad_request"),
+      ("UNDO g2", "bad_request"),
+      ("UNDO g2 3 x", "bad_request"),
+      ("UNDO g2 3 2 late", "bad_request"),
+      ("UNDO g2 2 2", "no_ties"),
+      ("UNDO g1 2 2", "no_ties"),
+    ] {
+      expect send("official", request) == "ERR {reason}"
+    }
+
+    reply = write_bytes("fan", "UNDO g2 3 2 OT\n", 1s)
+    expect reply.bytes() == "ERR denied\n" and reply.is_closed()
+    expect send("official", "SHOW") == before and before.contains("TEAM bears 32\n")
+  })
+}
+
+test "an UNDO restores every record and survives a crash, but can't reach back past a sheet" {
+  with_server(() => {
+    league = """
+      LEAGUE spots=2 win=2 ot_loss=1 tiebreak=head_to_head
+      TEAM bears 30 15 12
+      TEAM otters 20 9 6
+      TEAM hawks 19 8 6
+      TEAM wolves 10 4 3
+      MET otters hawks 3 2
+      GAME g1 otters hawks
+      GAME g2 bears otters
+      GAME g3 hawks wolves
+      END
+      """
+    expect send("official", "{league}\nFINAL g2 3 2 OT\nFINAL g3 4 1\nUNDO g2 3 2 OT")
+      == "OK\nOK\nOK\nOK"
+    if each(true, false) { kill() } else { power_loss() }
+    start([])
+    sign_in("later")
+    expect standings("later") == """
+      TEAM bears 30 15 12
+      TEAM otters 20 9 6
+      TEAM hawks 21 9 7
+      TEAM wolves 10 4 3
+      MET otters hawks 3 2
+      MET hawks wolves 2 0
+      GAME g1 otters hawks
+      GAME g2 bears otters
+      END
+      """
+
+    expect send("later", send("later", "SHOW")) == "OK"
+    expect send("later", "UNDO g3 4 1") == "ERR unknown_game"
+    expect standings("later").contains("TEAM hawks 21 9 7\n")
+  })
+}
+
+test "a sheet from before an UNDO is stale, even if the standings are back where they were" {
+  with_town(() => {
+    before_score = send("official", "SHOW")
+    expect send("official", "FINAL g1 3 2") == "OK"
+    before_undo = send("official", "SHOW")
+    expect send("official", "UNDO g1 4 1") == "OK"
+    expect send("official", "{before_undo}\n{before_score}") == "ERR stale\nERR stale"
+  })
+}
+
+test "calls stay open through an UNDO, and are told results that include its game" {
+  with_town(() => {
+    expect send("official", "FINAL g1 3 2") == "OK"
+    expect send("scoreboard", "ASK bears\nASK hawks\nASK wolves") == """
+      CALL bears clinched by=bounds through=g2:home,g3:away
+      CALL hawks eliminated by=bounds
+      CALL wolves eliminated by=bounds
+      """
+
+    expect send("official", "UNDO g1 3 2") == "OK"
+    expect receive("scoreboard") == """
+      CALL bears clinched by=bounds through=g1:home,g2:home,g3:away
+      CALL hawks alive through=g1:away,g2:away,g3:home miss=g1:home,g2:away,g3:away
+      """
+  })
+}
+
+test "a search's answer outlasts a later slip, and is searched for again if it rested on the score" {
+  with_server(() => {
+    expect send("official", close_race) == "OK"
+    expect final_word("scoreboard", "hawks") == "CALL hawks eliminated by=search"
+    expect send("official", "FINAL g2 1 0\nUNDO g2 1 0") == "OK\nOK"
+    expect receive("scoreboard") == ""
+
+    // After a restart, the search begins with the score in.
+    expect send("official", "FINAL g2 1 0") == "OK"
+    restart_on("data")
+    expect final_word("another", "hawks") == "CALL hawks eliminated by=search"
+    expect send("official", "UNDO g2 1 0") == "OK"
+    expect receive("another") == "CALL hawks searching\nCALL hawks eliminated by=search"
   })
 }
 

@@ -48,3 +48,14 @@ pub fn Official.record_final(self, game: Str, outcome: Outcome) {
 
   database.change(rules.no_caller(), (draft, tx) => draft.record_final(game, outcome, tx.now))
 }
+
+// Returns once the season is on disk without that score.
+pub fn Official.undo_final(self, game: Str, outcome: Outcome) {
+  claim if succeeds {
+    saved_state.Database.change returned _ and State.undo_final returned _
+  }
+
+  claim before State.undo_final(_, name, undone, _) { name == game and undone == outcome }
+
+  database.change(rules.no_caller(), (draft, tx) => draft.undo_final(game, outcome, tx.now))
+}

@@ -119,8 +119,8 @@ fn Session.respond(
 ) -> Text {
   spec request = line.word_list()
 
-  // **Confirming.** A league or a score only gets its reply once it has been saved, and a request
-  // that's rejected has saved nothing.
+  // **Confirming.** A league, a score or an undo only gets its reply once it has been saved, and a
+  // request that's rejected has saved nothing.
   claim if succeeds and request.first() == "LEAGUE" {
     any sheet.parse(heading, _) returned parsed {
       heading == line and Official.set_league(sheet: parsed) returned _
@@ -133,8 +133,19 @@ fn Session.respond(
     }
   }
 
+  claim if succeeds and request.first() == "UNDO" {
+    any Official.undo_final(_, game, outcome) returned _ {
+      request.size >= 2 and game == request[1] and is_score(request[2..], outcome)
+    }
+  }
+
+  // No other request takes a score back.
+  claim before Official.undo_final(_, _, _) { request.first() == "UNDO" }
+
   claim if fails Rejection(_) or fails BadLine(_) {
-    not Official.set_league returned _ and not Official.record_final returned _
+    not Official.set_league returned _
+      and not Official.record_final returned _
+      and not Official.undo_final returned _
   }
 
   claim if succeeds and request.first() == "ASK" {
@@ -165,6 +176,11 @@ fn Session.respond(
       official.record_final(game, parse_score(words[2..]))
       "OK"
     }
+    ["UNDO", game, ..] => {
+      official = @signed_in()
+      official.undo_final(game, parse_score(words[2..]))
+      "OK"
+    }
     ["SHOW"] => {
       standings = database.state()
       sheet.write(standings.snapshot().board.season, standings.version)
@@ -175,7 +191,8 @@ fn Session.respond(
       @calls.close(team)
       "OK"
     }
-    ["AUTH" | "FINAL" | "SHOW" | "TABLE" | "ASK" | "DROP", ..] => fail Rejection.bad_request
+    ["AUTH" | "FINAL" | "UNDO" | "SHOW" | "TABLE" | "ASK" | "DROP", ..] =>
+      fail Rejection.bad_request
     else => fail Rejection.unknown_command
   }
 }
