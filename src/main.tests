@@ -1120,9 +1120,77 @@ test "a search's answer outlasts a later slip, and is searched for again if it r
   })
 }
 
+test "when two officials take back a score at once, as a third sends another, each counts once" {
+  with_town(() => {
+    expect send("official", "FINAL g1 3 2") == "OK"
+    _ = send("scoreboard", "ASK hawks")
+    requests = [("one", "UNDO g1 3 2"), ("two", "UNDO g1 4 1"), ("three", "FINAL g3 4 1")]
+    for (name, _) in requests { sign_in(name) }
+
+    replies =
+      simulate(only: [], () => tasks.map(requests, ((name, request)) => send(name, request)))
+
+    expect replies[..2].sorted() == ["ERR not_final", "OK"] and replies[2] == "OK"
+    expect standings("fan")
+      == "TEAM bears 30\nTEAM otters 20\nTEAM hawks 21\nTEAM wolves 10\n"
+        + "GAME g1 otters hawks\nGAME g2 bears otters\nEND"
+    expect receive("scoreboard").lines().last() is some(line)
+      and line.starts_with("CALL hawks alive through=g1:away,g2:")
+  })
+}
+
+test "an UNDO that comes in as another official corrects the score never takes back the right one" {
+  with_town(() => {
+    expect send("official", "FINAL g1 3 2") == "OK"
+    sign_in("other")
+    (to_correction, to_other) = simulate(only: [], () => {
+      tasks.all(
+        () => send("official", "UNDO g1 3 2\nFINAL g1 2 3"),
+        () => send("other", "UNDO g1 3 2"),
+      )
+    })
+
+    expect to_other is "OK" | "ERR not_final" | "ERR other_score"
+    expect to_correction == if to_other == "OK" { "ERR not_final\nOK" } else { "OK\nOK" }
+    expect standings("fan").contains("TEAM otters 20\nTEAM hawks 21\n")
+  })
+}
+
+test "whatever fails, a confirmed UNDO is kept, and so is every other score" {
+  with_town(() => {
+    expect send("official", "FINAL g1 3 2\nFINAL g3 1 4") == "OK\nOK"
+    undone = "TEAM bears 30\nTEAM otters 20\nTEAM hawks 19\nTEAM wolves 12\n"
+      + "GAME g1 otters hawks\nGAME g2 bears otters\nEND"
+    reply = simulate(() => send("official", "UNDO g1 3 2"))
+
+    // Without an OK, either answer to a retry means that the score has gone for good.
+    if reply != "OK" {
+      sign_in("retry")
+      expect send("retry", "UNDO g1 3 2") is "OK" | "ERR not_final"
+    }
+
+    restart_on("data")
+    expect standings("official") == undone
+  })
+}
+
+test "when the disk is full, an UNDO gets down and the score stays" {
+  with_town(() => {
+    expect send("official", "FINAL g1 3 2") == "OK"
+    send_sigterm()
+    set_disk_fault(:full)
+    start([])
+
+    sign_in("later")
+    reply = write_bytes("later", "UNDO g1 3 2\n", 10s)
+    expect reply.bytes() == "ERR down\n" and reply.is_closed()
+    expect standings("fan").contains("TEAM otters 22\n")
+  })
+}
+
 // ## The whole server against the plain model
 
-type Event = score | repeated_score | contradicted_score | power_cut
+type Event = score | repeated_score | contradicted_score | undo | power_cut
 type Events = List<Event> where it.size <= 6
 
 table goals(outcome: Outcome) -> Str {
@@ -1149,13 +1217,14 @@ test "a scoreboard always shows the right verdicts, and only hears of those that
   with_server(() => {
     var season = fixtures.close_race(seed, has_tiebreaks), rng = random.new(seed)
     expect send("official", sheet.write(season, 0)) == "OK"
-    var board = open_every_call(season)
+    var board = open_every_call(season), scores = List<(Size, Outcome)>()
     for event in events {
       if not season.finals.has(none) { break }
       (game, outcome) = fixtures.next_score(season, edit rng)
       request = "FINAL g{game} {goals(outcome)}"
       expect send("official", request) == "OK"
       _ = season.record(game, outcome)
+      scores.push((game, outcome))
 
       match event {
         :score => {}
@@ -1163,6 +1232,16 @@ test "a scoreboard always shows the right verdicts, and only hears of those that
         :contradicted_score => {
           other = goals(if outcome is :home { :home_ot } else { :home })
           expect send("official", "FINAL g{game} {other}") == "ERR already_final"
+        }
+        :undo => {
+          board.hear(season, receive("scoreboard"))
+          slip = scores.remove(rng.below(scores.size))
+          expect send("official", "UNDO g{slip.0} {goals(slip.1)}") == "OK"
+
+          // The season is played again, as if that score had never been sent.
+          season = fixtures.close_race(seed, has_tiebreaks)
+          for kept in scores { _ = season.record(kept.0, kept.1) }
+          board.hear_undo(season, receive("scoreboard"))
         }
         :power_cut => {
           power_loss()

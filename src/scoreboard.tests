@@ -12,15 +12,35 @@ pub fn Scoreboard.new() -> Scoreboard { Scoreboard {} }
 
 // Takes in the lines that a season brought, and checks all that the scoreboard then shows.
 pub fn Scoreboard.hear(edit self, season: Season, text: Str) {
-  earlier = copy @lines
   for line in text.lines() {
-    words = line.words().list()
-    team = Size(words[1].trim_prefix("t").to_int() else panic("no such team: {line}"))
-    expect words[0] == "CALL"
-    if earlier.get(team) is some(told) { expect not still_works(season, team, told) }
+    if @lines.get(team_of(line)) is some(told) {
+      expect not still_works(season, team_of(line), told)
+    }
+  }
+
+  @show(season, text)
+}
+
+// The same for the lines that an UNDO brought. A team that was alive is never told anything else.
+pub fn Scoreboard.hear_undo(edit self, season: Season, text: Str) {
+  for line in text.lines() {
+    if @lines[team_of(line)].words().get(2) == "alive" { expect line.words().get(2) == "alive" }
+  }
+
+  @show(season, text)
+}
+
+fn team_of(line: Str) -> Size {
+  words = line.words().list()
+  expect words[0] == "CALL"
+  Size(words[1].trim_prefix("t").to_int() else panic("no such team: {line}"))
+}
+
+fn Scoreboard.show(edit self, season: Season, text: Str) {
+  for line in text.lines() {
     for (_, pairs) in examples(line) { expect pairs.map(pair => pair.0) == games_left(season) }
 
-    @lines[team] = line
+    @lines[team_of(line)] = line
   }
 
   expect @lines.size == season.league.teams.size
