@@ -1,7 +1,7 @@
-// Tries the built server on what a simulation can't show: the largest league with many scoreboards,
-// searches that really use up their time, easy questions that come behind hard tiebreaks, scores
-// that come in while a search is running, and a crowd of scoreboards that could use up its file
-// descriptors.
+// Tries the built server on what a simulation can't show: the largest league with many scoreboards
+// and scores that are taken back, searches that really use up their time, easy questions that come
+// behind hard tiebreaks, scores that come in while a search is running, and a crowd of scoreboards
+// that could use up its file descriptors.
 import exec
 import net
 import settings
@@ -137,6 +137,43 @@ fn try_largest_league(port: net.Port, has_tiebreaks: Bool) {
       port,
       fan => check_verdict(team, settled_verdict(edit fan, "t{team}"), has_tiebreaks),
     )
+  })
+
+  try_slips(port, sheet, has_tiebreaks)
+}
+
+// One scoreboard opens every call while some wrong scores are in, so its results lack those games.
+fn try_slips(port: net.Port, sheet: Str, has_tiebreaks: Bool) {
+  slips = [0, games / 2, games - 1]
+  with_client(port, official => {
+    check(request(edit official, "AUTH {token}") == "OK", "the token is accepted")
+    for game in slips {
+      check(request(edit official, "FINAL g{game} 1 0") == "OK", "the score is accepted")
+    }
+
+    with_client(port, fan => {
+      var waiting = Set<Int>()
+      for team in 0..teams {
+        if settled_verdict(edit fan, "t{team}").contains(" through=") { waiting.add(team) }
+      }
+
+      check(waiting.size >= spots, "some teams have results")
+      for game in slips {
+        check(request(edit official, "UNDO g{game} 1 0") == "OK", "the score is taken back")
+      }
+
+      while not waiting.is_empty() {
+        line = next_line(edit fan)
+        ["CALL", name, word, ..] = line.words().list() else panic("a call has ended")
+        if word == "searching" or not slips.all(game => line.contains("g{game}:")) { continue }
+        team = name.trim_prefix("t").to_int() else panic("no such team")
+        check_verdict(team, line, has_tiebreaks)
+        waiting.swap_remove(team)
+      }
+    })
+
+    shown = request_lines(edit official, "SHOW")
+    check("{shown[1..].join("\n")}\nEND" == sheet.cut('\n').1, "the slips have left no trace")
   })
 }
 
