@@ -242,3 +242,18 @@ fn carry_back(
     :no(_, _) | :searching | :undecided => first_answer(season, question)
   }
 }
+
+// **One slip.** Whatever was impossible before a game had its score is still on the board once that
+// score is taken back, however many others came in between.
+pub proof fn a_slip_costs_no_impossibility(
+  before: Board,
+  slipped: Board,
+  undone: Board,
+  game: Size,
+) {
+  require slipped.keeps_answers_of(before), undone.keeps_answers_without(slipped, game)
+  require before.season.finals[game] is none
+  claim every at, entry in before.entries {
+    if entry.answer is :no(_, _) { undone.entries[at] == entry }
+  }
+}

@@ -100,6 +100,12 @@ pub fn Calls.news(edit self, snapshot: Snapshot, name: Str) -> Text? {
       and verdict_words(now, told.verdict) == verdict_words(now, verdict.of(snapshot.board, team))
   }
 
+  // So it's never left with results that lack a game which is still to play.
+  claim if result is none and @by_team.get(name) is some(told) {
+    told.verdict is :eliminated(_) | :searching(none) | :undecided(none)
+      or every game, final in now.finals { final is not none or told.finals[game] is none }
+  }
+
   // **News.** Otherwise it's told a true verdict, or closed if its team has gone.
   claim if result is some(line) {
     if found is none {

@@ -98,6 +98,12 @@ pub fn next_question(board: Board, team: Size) -> Question? {
   }
 }
 
+// **Still alive.** Taking a score back leaves a team that's alive with the very same verdict.
+pub proof fn an_undo_leaves_a_team_alive(before: Board, after: Board, game: Size, team: Size) {
+  require team < before.season.league.teams.size, after.keeps_answers_without(before, game)
+  claim if of(before, team) is :alive(_, _) { of(after, team) == of(before, team) }
+}
+
 // Whether two verdicts are the same, apart from the games that have been played.
 pub fn Verdict.agrees_with(self, other: Verdict, season: Season) -> Bool {
   match (self, other) {
