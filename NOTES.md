@@ -53,8 +53,8 @@ None.
 - A goal that was shown to be impossible rests on all the scores that were in at that time. Taking
   back one of those has the question asked again, so a team that was `clinched`, `tiebreak` or
   `eliminated` may be `searching` for a while. Taking back a later score leaves the answer alone.
-- An `UNDO` starts a running search over just if that search began with the score in. Like a score,
-  it has every `undecided` question tried again.
+- An `UNDO` starts a running search over if that search began with the score in. Otherwise it does
+  to searches what a score does, and it too has every `undecided` question tried again.
 - After an `UNDO`, an example keeps the outcome that was taken back as its result for that game. A
   call is told again if its last line gave results that lack the game, or have another outcome.
 - With tiebreaks, a question is searched on points first, and then on tiebreaks if it's still open.
