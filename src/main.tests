@@ -475,6 +475,27 @@ test "playing out the results that a team was given really puts it through" {
 
 // ## Correcting a score
 
+// Sends a sheet that's to be refused, as another official. Returns the reply.
+fn refusal_of(text: Str) -> Text {
+  sign_in("refused")
+  reply = send("refused", text)
+  close("refused")
+  reply
+}
+
+test "reloading the season's file is refused, and wipes no score" {
+  with_town(() => {
+    expect send("official", "FINAL g2 3 2") == "OK"
+    shown = send("official", "SHOW")
+    expect shown.contains("TEAM bears 32\n") and not shown.contains("g2")
+    expect send("scoreboard", "ASK hawks").starts_with("CALL hawks alive ")
+
+    expect refusal_of(town) == "ERR stale"
+    expect send("fan", "SHOW") == shown
+    expect receive("scoreboard") == ""
+  })
+}
+
 test "a sheet from before another official's score is refused, and the newer one is accepted once" {
   with_town(() => {
     expect send("official", "FINAL g2 3 2 OT") == "OK"
