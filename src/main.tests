@@ -64,6 +64,11 @@ fn version_of(shown: Str) -> Int {
   shown.cut('\n').0.cut_text(" version=").1?.parse_digits(10) else panic("the sheet has no version")
 }
 
+fn with_version(text: Str, version: Int) -> Text {
+  (heading, rest) = text.cut('\n')
+  "{heading} version={version}\n{rest else panic("the sheet has no END")}"
+}
+
 test "a sheet gets one reply, and a bad one leaves the connection open" {
   with_server(() => {
     expect send("official", town.replace("g2 bears", "g2 beers")) == "ERR unknown_team line=7"
@@ -610,7 +615,7 @@ test "a mistake in an old sheet is reported before its age" {
   })
 }
 
-type Step = score(Outcome) | send_back(age: u8) | new_season | power_cut | new_server
+type Step = score(Outcome) | send_back(age: u8) | reload | new_season | power_cut | new_server
 type Steps = List<Step> where it.size <= 8
 
 fn first_game(shown: Str) -> Text? {
@@ -626,7 +631,7 @@ fn restart_on(folder: Str) {
   sign_in("official")
 }
 
-test "a sheet that SHOW gave is accepted just if the standings haven't changed since" (
+test "a sheet is accepted just if SHOW gave its version, and nothing has changed since" (
   steps: Steps,
 ) {
   set_time_limit(120s)
@@ -647,8 +652,12 @@ test "a sheet that SHOW gave is accepted just if the standings haven't changed s
           expect reply == if is_newest { "OK" } else { "ERR stale" }
           is_newest
         }
+        :reload => {
+          expect refusal_of(town) == "ERR stale"
+          false
+        }
         :new_season => {
-          expect send("official", town) == "OK"
+          expect send("official", with_version(town, version_of(sheets[0]))) == "OK"
           true
         }
         :power_cut => {

@@ -106,11 +106,10 @@ pub fn State.restore_board(edit self) {
 pub fn State.set_league(edit self, sheet: Sheet, time: Moment) fails Rejection {
   proved require sheet.league.has_distinct_names()
 
-  // **Old sheets.** A sheet is refused just if there's a league, and the sheet has another version.
-  claim fails
-    == (old @saved_season() is not none
-      and sheet.version is some(given)
-      and given.parse_digits(10) != old @version)
+  // **Replacing.** A sheet is accepted just if it has the current version, or there's no league.
+  claim succeeds
+    == (old @saved_season() is none
+      or (sheet.version is some(given) and given.parse_digits(10) == old @version))
   claim if fails { identical(self, old self) }
   claim if succeeds {
     @saved_season() is some(season)
