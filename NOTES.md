@@ -18,8 +18,8 @@ None.
    answer that the score has made false. The same goes for a score that's taken back, which spoils
    no example, so a team that's alive stays alive.
 6. Only the league's officials can change the standings, and a confirmed score is never lost unseen.
-   A sheet with a version only replaces the very standings that `SHOW` gave with that version, and
-   only a sheet without one replaces anything else. An `UNDO` only takes back the outcome it names.
+   A league is only ever replaced by a sheet that has its current version. An `UNDO` only takes back
+   the outcome it names.
 7. However many calls scoreboards open, they leave room for an official to connect.
 8. Verdicts, examples and `TABLE` use one ranking, and a tiebreak never lifts a team over one with
    more points.

@@ -3,8 +3,8 @@ import random
 import sim
 import tasks
 import server/scenarios {
-  checkpoint, close, count_files_containing, kill, power_loss, send_sigterm, set_disk_fault, start,
-  wait, write_bytes,
+  checkpoint, close, count_files_containing, kill, move_clock, power_loss, send_sigterm,
+  set_disk_fault, start, wait, write_bytes,
 }
 import ./fixtures
 import ./points { Outcome }
@@ -67,6 +67,11 @@ fn version_of(shown: Str) -> Int {
 fn with_version(text: Str, version: Int) -> Text {
   (heading, rest) = text.cut('\n')
   "{heading} version={version}\n{rest else panic("the sheet has no END")}"
+}
+
+// Has a sheet accepted in place of the league, by putting SHOW's version on it.
+fn replace_league(connection: Str, text: Str) {
+  expect send(connection, with_version(text, version_of(send(connection, "SHOW")))) == "OK"
 }
 
 test "a sheet gets one reply, and a bad one leaves the connection open" {
@@ -193,7 +198,9 @@ test "a rejected score is told why, and changes nothing" {
 
 test "what SHOW gives can be sent back, even by a league that starts at the limit on points" {
   with_town(() => {
-    _ = send("official", town.replace("bears 30", "bears 1000000"))
+    at_limit = town.replace("bears 30", "bears 1000000")
+    expect refusal_of(with_version(at_limit, version_of(send("fan", "SHOW"))))
+      == "ERR bad_points line=2"
     expect send("official", "FINAL g2 1 0") == "OK"
     expect send("official", send("official", "SHOW")) == "OK"
   })
@@ -306,13 +313,13 @@ test "a call stays open for as long as it takes, or until it's dropped" {
 test "when the league is replaced, each call is answered afresh, or ends if its team has gone" {
   with_town(() => {
     _ = send("scoreboard", "ASK bears\nASK wolves")
-    expect send("official", town.replace("g1", "h1").replace("wolves", "foxes")) == "OK"
+    replace_league("official", town.replace("g1", "h1").replace("wolves", "foxes"))
     expect receive("scoreboard") == """
       CALL bears clinched by=bounds through=h1:away,g2:home,g3:away
       GONE wolves
       """
 
-    expect send("official", town.replace("bears", "cubs")) == "OK"
+    replace_league("official", town.replace("bears", "cubs"))
     expect receive("scoreboard") == "GONE bears"
   })
 }
@@ -327,7 +334,7 @@ test "a connection is closed after five idle minutes, however its last call ende
       expect send("scoreboard", "DROP wolves") == "OK"
     } else {
       sign_in("evening")
-      expect send("evening", town.replace("wolves", "foxes")) == "OK"
+      replace_league("evening", town.replace("wolves", "foxes"))
       expect receive("scoreboard") == "GONE wolves"
     }
 
@@ -421,12 +428,22 @@ test "a search never answers for a league that has replaced its own" {
   with_server(() => {
     sign_in("other")
     easier = close_race.replace("hawks 11", "hawks 12")
-    _ = simulate(only: [], () => {
-      tasks.all(
-        () => send("official", "{close_race}\n{easier}"),
-        () => send("other", "FINAL g2 1 0"),
-      )
+
+    // With the clock set back, versions go up by one, so two sheets can be sent in one write.
+    expect send("official", all_level) == "OK"
+    version = version_of(send("official", "SHOW"))
+    move_clock(-1h)
+    sheets = "{with_version(close_race, version)}\n{with_version(easier, version + 1)}"
+    (reply, _) = simulate(only: [], () => {
+      tasks.all(() => send("official", sheets), () => send("other", "FINAL g2 1 0"))
     })
+
+    // The score may have come between them.
+    if reply == "OK\nERR stale" {
+      replace_league("other", easier)
+    } else {
+      expect reply == "OK\nOK"
+    }
 
     expect final_word("scoreboard", "hawks").starts_with("CALL hawks tiebreak by=search level=g1:")
   })
@@ -501,6 +518,21 @@ test "reloading the season's file is refused, and wipes no score" {
   })
 }
 
+test "a new season needs SHOW's version, even with no scores in and after a restart" {
+  with_town(() => {
+    expect send("official", "FINAL g2 3 2") == "OK"
+    expect send("official", send("official", "SHOW")) == "OK"
+    expect refusal_of(town) == "ERR stale"
+    restart_on("data")
+    expect refusal_of(town) == "ERR stale"
+
+    new_season = with_version(town, version_of(send("official", "SHOW")))
+    expect send("official", new_season) == "OK"
+    expect standings("fan") == town.cut('\n').1
+    expect refusal_of(new_season) == "ERR stale"
+  })
+}
+
 test "a sheet from before another official's score is refused, and the newer one is accepted once" {
   with_town(() => {
     expect send("official", "FINAL g2 3 2 OT") == "OK"
@@ -548,7 +580,7 @@ test "a search leaves a sheet good" {
 test "a sheet is stale once the same league has been sent again, but a new server takes it" {
   with_town(() => {
     kept = send("official", "SHOW")
-    expect send("official", town) == "OK"
+    replace_league("official", town)
     kill()
     start([])
     sign_in("later")
@@ -780,7 +812,9 @@ test "whatever scoreboards do, an ASK is refused just if no place is free, and a
           calls[who] = Set()
         }
         :remove_wolves => {
-          send_as_new_official(town.replace("wolves", "foxes"))
+          sign_in("official")
+          replace_league("official", town.replace("wolves", "foxes"))
+          close("official")
           has_wolves = false
           for edit open in calls { open.swap_remove(:wolves) }
         }
@@ -798,8 +832,8 @@ test "whatever scoreboards do, an ASK is refused just if no place is free, and a
 // ## Tiebreaks
 
 // Supplies the town's league with tiebreaks and records, and plays all of its games but g1.
-fn send_league_a(tiebreaks: Str, meeting: Str = "") {
-  text = town
+fn send_league_a(tiebreaks: Str, meeting: Str = "", version: Int = 0) {
+  text = with_version(town, version)
     .replace("ot_loss=1", "ot_loss=1 tiebreak={tiebreaks}")
     .replace("bears 30", "bears 30 15 12")
     .replace("otters 20", "otters 20 9 6")
@@ -866,7 +900,7 @@ test "head to head counts the game that's still to play" {
     expect final_word("first", "hawks") == "CALL hawks eliminated by=search"
     expect final_word("second", "otters") == "CALL otters clinched by=search through=g1:home"
 
-    send_league_a("head_to_head", "MET hawks otters 2 3")
+    send_league_a("head_to_head", "MET hawks otters 2 3", version_of(send("official", "SHOW")))
     expect final_word("third", "hawks") == "CALL hawks alive through=g1:away miss=g1:home"
   })
 }
@@ -923,7 +957,7 @@ test "head to head isn't applied again to the teams that it leaves level" {
       CALL c eliminated by=bounds
       """
 
-    expect send("official", all_level.replace("head_to_head,wins", "wins,head_to_head")) == "OK"
+    replace_league("official", all_level.replace("head_to_head,wins", "wins,head_to_head"))
     expect send("official", "ASK a") == "CALL a eliminated by=bounds"
   })
 }

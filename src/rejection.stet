@@ -19,7 +19,7 @@ pub type Rejection =
   | already_final  // The game has a different outcome already.
   | not_final      // The game has no score to take back.
   | other_score    // The game's score isn't the one that was to be taken back.
-  | stale          // The sheet's version isn't the current one.
+  | stale          // The sheet doesn't have the current version.
   | full           // As many connections have open calls as may.
 
 // Whether the server hangs up after this. The client may be speaking another protocol, or guessing

@@ -88,8 +88,8 @@ pub fn parse(heading: Str, lines: [Text]) -> Sheet fails BadLine {
   Sheet { league, version }
 }
 
-// Whether any version that the heading gives is this one. If it were dropped, an old sheet would
-// pass for a new season.
+// Whether any version that the heading gives is this one. If it were dropped, a current sheet would
+// be refused.
 spec fn keeps_version(heading: Str, version: Text?) -> Bool {
   every at, word in heading.word_list() { at == 0 or agrees_on_version(word, version) }
 }

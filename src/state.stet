@@ -128,8 +128,7 @@ pub fn State.set_league(edit self, sheet: Sheet, time: Moment) fails Rejection {
 }
 
 fn State.is_stale(self, sheet: Sheet) -> Bool {
-  given = sheet.version else return false
-  @seasons.has(only_row) and given.parse_digits(10) != @version
+  @seasons.has(only_row) and sheet.version?.parse_digits(10) != @version
 }
 
 pub fn State.record_final(edit self, name: Str, outcome: Outcome, time: Moment) fails Rejection {

@@ -39,7 +39,7 @@ test "a score can't be lost or changed, unless the league is replaced" {
   })
 
   expect is_allowed(state => state.record_final("g2", :away, noon))
-  expect is_allowed(state => state.set_league(town_sheet(), noon))
+  expect is_allowed(state => state.set_league(town_sheet("{state.version}"), noon))
 }
 
 test "a change that takes a score back may drop that one, and do nothing else to the season" {
@@ -68,7 +68,7 @@ test "the version has to go up with a score, an undo or a league, and may not mo
     match each(0..3) {
       0 => state.record_final("g2", :away, noon)
       1 => state.undo_final("g1", :home, noon)
-      else => state.set_league(town_sheet(), noon)
+      else => state.set_league(town_sheet("{state.version}"), noon)
     }
 
     state.version = sample().version - each(0, 1)
@@ -97,6 +97,7 @@ test "a league that was saved without a version is at 0, and still refuses any o
   var state = State {}
   state.seasons.put(only_row, fixtures.town())
   state.restore_board()
+  expect state.set_league(town_sheet(), noon) fails :stale
   expect state.set_league(town_sheet("1"), noon) fails :stale
   expect state.set_league(town_sheet("0"), noon) succeeds
 }

@@ -41,8 +41,19 @@ fn with_client<E>(port: net.Port, work: fn(edit listener.Connection) fails E) {
 fn publish(port: net.Port, sheet: Str) {
   with_client(port, official => {
     check(request(edit official, "AUTH {token}") == "OK", "the token is accepted")
-    check(request(edit official, sheet) == "OK", "the league is accepted")
+    (heading, some(rest)) = sheet.cut('\n') else panic("the sheet has no END")
+    versioned = "{heading} version={current_version(edit official) else "0"}\n{rest}"
+    check(request(edit official, versioned) == "OK", "the league is accepted")
   })
+}
+
+// Returns none if there's no league yet.
+fn current_version(edit client: listener.Connection) -> Text? {
+  heading = request(edit client, "SHOW")
+  if heading == "ERR no_league" { return none }
+  while next_line(edit client) != "END" {}
+
+  heading.cut_text(" version=").1
 }
 
 // ## The largest league
