@@ -715,6 +715,20 @@ test "a sheet is accepted just if SHOW gave its version, and nothing has changed
   })
 }
 
+// ## Refused sheets
+
+test "a score that's sent behind a refused sheet doesn't go to the old league" {
+  with_town(() => {
+    before = send("fan", "SHOW")
+    mistyped = with_version(town.replace("g1 otters hawks", "g1 bears wolfs"), version_of(before))
+    (text, refusal) = each((mistyped, "ERR unknown_team line=6"), (town, "ERR stale"))
+    reply = write_bytes("official", "{text}\nFINAL g1 3 2\n", 10s)
+    expect reply.bytes().utf8_lossy() == "{refusal}\n"
+    expect reply.is_closed()
+    expect send("fan", "SHOW") == before and before.contains("TEAM otters 20\n")
+  })
+}
+
 // ## Room for officials
 
 // Starts a server that can hold only this many connections, and gives it the town's league.
