@@ -729,6 +729,50 @@ test "a score that's sent behind a refused sheet doesn't go to the old league" {
   })
 }
 
+// Each way to spoil the town's sheet replaces some of its text.
+table Mistake   | right: Str   | wrong: Str    | refusal: Str {
+  other_version | "version="   | "version=9"   | "stale"
+  setting       | "win="       | "won="        | "bad_request line=1"
+  scoring       | "ot_loss=1"  | "ot_loss=3"   | "bad_scoring line=1"
+  spots         | "spots=2"    | "spots=5"     | "bad_spots line=1"
+  team_name     | "TEAM bears" | "TEAM be,ars" | "bad_name line=2"
+  figure        | "otters 20"  | "otters 2O"   | "bad_points line=3"
+  game_twice    | "GAME g2"    | "GAME g1"     | "duplicate line=7"
+  stranger      | "g2 bears"   | "g2 beers"    | "unknown_team line=7"
+  own_opponent  | "g3 hawks"   | "g3 wolves"   | "same_team line=8"
+  stray_request | "END"        | "SHOW\nEND"   | "bad_request line=9"
+}
+
+type Change = final | undo | good_sheet
+type Changes = List<Change> where it.size <= 3
+
+test "whatever is wrong with a sheet, nothing behind it is carried out, and others are served" (
+  mistake: Mistake,
+  changes: Changes,
+  has_call: Bool,
+) {
+  set_time_limit(120s)
+  with_town(() => {
+    expect send("official", "FINAL g2 3 2") == "OK"
+    if has_call { _ = send("official", "ASK hawks") }
+    _ = send("scoreboard", "ASK hawks")
+    sign_in("other")
+    before = send("other", "SHOW")
+    good = with_version(town, version_of(before))
+    behind = changes.map(change => match change {
+      :final => "FINAL g1 3 2\n"
+      :undo => "UNDO g2 3 2\n"
+      :good_sheet => "{good}\n"
+    })
+
+    spoiled = good.replace(mistake.right, mistake.wrong)
+    reply = write_bytes("official", "{spoiled}\n{behind.join("")}", 10s)
+    expect reply.bytes().utf8_lossy() == "ERR {mistake.refusal}\n" and reply.is_closed()
+    expect send("other", "SHOW\nFINAL g1 3 2") == "{before}\nOK"
+    expect receive("scoreboard") == "CALL hawks eliminated by=bounds"
+  })
+}
+
 // ## Room for officials
 
 // Starts a server that can hold only this many connections, and gives it the town's league.

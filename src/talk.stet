@@ -34,6 +34,11 @@ pub fn handle_connection(edit connection: listener.Connection, tokens: config.To
     bytes != "OK\n" or last Session.respond returned _
   }
 
+  // **Refused sheets.** Once a sheet has failed, for whatever reason, no request is carried out.
+  claim before Session.respond {
+    every Session.respond(_, _, earlier) failed _ { earlier.word_list().first() != "LEAGUE" }
+  }
+
   var session = Session {}
   loop {
     line = session.next_request(edit connection)
