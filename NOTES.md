@@ -25,6 +25,7 @@ None.
    more points.
 9. After an `UNDO`, every team's points and records are exactly what they'd be if that score had
    never been sent, and every other game's score is kept. An `UNDO` that got `OK` survives a crash.
+10. Nothing that's sent behind a refused sheet changes the standings.
 
 ## Other rules
 - There's one table, with no divisions or wild cards, and a server holds one league. The teams that

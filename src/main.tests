@@ -74,9 +74,17 @@ fn replace_league(connection: Str, text: Str) {
   expect send(connection, with_version(text, version_of(send(connection, "SHOW")))) == "OK"
 }
 
-test "a sheet gets one reply, and a bad one leaves the connection open" {
+// Sends a sheet as another official, who's then hung up on. Returns the reply.
+fn refusal_of(text: Str) -> Text {
+  sign_in("refused")
+  reply = write_bytes("refused", "{text}\n", 10s)
+  expect reply.is_closed()
+  reply.bytes().utf8_lossy().trim_end()
+}
+
+test "a sheet gets one reply, and a bad one ends only its own connection" {
   with_server(() => {
-    expect send("official", town.replace("g2 bears", "g2 beers")) == "ERR unknown_team line=7"
+    expect refusal_of(town.replace("g2 bears", "g2 beers")) == "ERR unknown_team line=7"
     expect send("official", town) == "OK"
   })
 }
@@ -497,14 +505,6 @@ test "playing out the results that a team was given really puts it through" {
 
 // ## Correcting a score
 
-// Sends a sheet that's to be refused, as another official. Returns the reply.
-fn refusal_of(text: Str) -> Text {
-  sign_in("refused")
-  reply = send("refused", text)
-  close("refused")
-  reply
-}
-
 test "reloading the season's file is refused, and wipes no score" {
   with_town(() => {
     expect send("official", "FINAL g2 3 2") == "OK"
@@ -541,7 +541,7 @@ test "a sheet from before another official's score is refused, and the newer one
     expect send("other", "FINAL g3 1 4") == "OK"
     expect send("scoreboard", "ASK hawks").starts_with("CALL hawks tiebreak ")
 
-    expect send("official", older.replace("otters 21", "otters 20")) == "ERR stale"
+    expect refusal_of(older.replace("otters 21", "otters 20")) == "ERR stale"
     expect receive("scoreboard") == ""
     newer = send("official", "SHOW")
     expect version_of(newer) != version_of(older)
@@ -551,7 +551,7 @@ test "a sheet from before another official's score is refused, and the newer one
     corrected = newer.replace("otters 21", "otters 20")
     expect send("official", corrected) == "OK"
     expect receive("scoreboard") == "CALL hawks alive through=g1:away miss=g1:home"
-    expect send("official", corrected) == "ERR stale"
+    expect refusal_of(corrected) == "ERR stale"
   })
 }
 
@@ -642,7 +642,7 @@ test "a mistake in an old sheet is reported before its age" {
       (version[..], "version=x", "ERR bad_request line=1"),
       ("LEAGUE", "LEAGUE {version}", "ERR duplicate line=1"),
     ] {
-      expect send("official", shown.replace(right, wrong)) == reply
+      expect refusal_of(shown.replace(right, wrong)) == reply
     }
   })
 }
@@ -680,8 +680,13 @@ test "a sheet is accepted just if SHOW gave its version, and nothing has changed
         }
         :send_back(age) => {
           is_newest = age % sheets.size == 0
-          reply = send("official", sheets[age % sheets.size])
-          expect reply == if is_newest { "OK" } else { "ERR stale" }
+          text = sheets[age % sheets.size]
+          expect if is_newest {
+            send("official", text) == "OK"
+          } else {
+            refusal_of(text) == "ERR stale"
+          }
+
           is_newest
         }
         :reload => {
@@ -1091,7 +1096,7 @@ test "a mistake in a sheet's tiebreaks or records is told why, and where it is" 
       ("MET a b 4 2", "MET a a 4 2", "ERR same_team line=6"),
       (" tiebreak=head_to_head", "", "ERR bad_request line=6"),
     ] {
-      expect send("official", three_way.replace(right, wrong)) == reply
+      expect refusal_of(three_way.replace(right, wrong)) == reply
     }
   })
 }
@@ -1099,8 +1104,8 @@ test "a mistake in a sheet's tiebreaks or records is told why, and where it is" 
 test "a sheet with tiebreaks has room for a line for every pair, and then it's too long" {
   with_server(() => {
     longest = "LEAGUE spots=1 win=2 tiebreak=wins\n" + "TEAM a 0\n".repeat(6_081)
-    expect send("official", "{longest}END") == "ERR duplicate line=3"
-    expect send("official", "{longest}TEAM a 0\nEND") == "ERR too_long"
+    expect refusal_of("{longest}END") == "ERR duplicate line=3"
+    expect refusal_of("{longest}TEAM a 0\nEND") == "ERR too_long"
   })
 }
 
@@ -1205,7 +1210,8 @@ test "a sheet from before an UNDO is stale, even if the standings are back where
     expect send("official", "FINAL g1 3 2") == "OK"
     before_undo = send("official", "SHOW")
     expect send("official", "UNDO g1 4 1") == "OK"
-    expect send("official", "{before_undo}\n{before_score}") == "ERR stale\nERR stale"
+    expect refusal_of(before_undo) == "ERR stale"
+    expect refusal_of(before_score) == "ERR stale"
   })
 }
 

@@ -43,7 +43,7 @@ pub fn handle_connection(edit connection: listener.Connection, tokens: config.To
   loop {
     line = session.next_request(edit connection)
     reply = session.respond(edit connection, line, tokens) catch e {
-      match e {
+      refusal: Text = match e {
         Rejection(reason) if reason.ends_connection() =>
           return connection.send("ERR {reason.name}\n")
         Rejection(reason) => "ERR {reason.name}"
@@ -54,6 +54,10 @@ pub fn handle_connection(edit connection: listener.Connection, tokens: config.To
           return connection.send("ERR down\n")
         }
       }
+
+      // What's been sent behind a sheet was meant for its league, and not for the one in place.
+      if line.words().first() == "LEAGUE" { return connection.send("{refusal}\n") }
+      refusal
     }
 
     connection.send("{reply}\n")
