@@ -125,3 +125,17 @@ pub fn hidden_elimination() -> Season {
       """,
   )
 }
+
+// Each team's points, wins and regulation wins.
+pub const crowded_figures: List<Text> = [
+  "0 0 0", "0 0 0", "4 2 2", "3 1 1", "2 1 1", "1 0 0", "2 1 1", "1 0 0", "4 2 1",
+  "2 1 1", "2 1 0", "2 1 1", "4 2 1", "2 1 0", "0 0 0", "2 1 1", "2 1 1", "1 0 0",
+]
+
+// So many of these 18 teams can finish level that a search on head to head gets lost among them.
+pub fn crowded_table(figures: [Text], spots: Int = 6) -> Season {
+  pairs = List.filled_by(9, i => (i, 17 - i)) + [(0, 16), (17, 15), (1, 14)]
+  lines = List.filled_by(figures.size, i => "TEAM t{i} {figures[i]}")
+    + List.filled_by(pairs.size, i => "GAME g{i + 1} t{pairs[i].0} t{pairs[i].1}")
+  season_of("spots={spots} win=2 ot_loss=1 tiebreak=wins,head_to_head", lines.join("\n"))
+}

@@ -29,10 +29,10 @@ const town = """
   """
 
 // Starts the server, and signs in the connection named "official".
-fn with_server(scenario: fn()) {
+fn with_server(search_time: Str = "500ms", scenario: fn()) {
   scenarios.run(
     main,
-    settings: ["--listen", "127.0.0.1:8090", "--search-time", "500ms", "TOKENS=ann:{token}"],
+    settings: ["--listen", "127.0.0.1:8090", "--search-time", search_time, "TOKENS=ann:{token}"],
     () => {
       sign_in("official")
       scenario()
@@ -1106,6 +1106,34 @@ test "a sheet with tiebreaks has room for a line for every pair, and then it's t
     longest = "LEAGUE spots=1 win=2 tiebreak=wins\n" + "TEAM a 0\n".repeat(6_081)
     expect refusal_of("{longest}END") == "ERR duplicate line=3"
     expect refusal_of("{longest}TEAM a 0\nEND") == "ERR too_long"
+  })
+}
+
+// ## Teams with plenty of ways in
+
+// Supplies the league, and returns the word for each team's verdict, whose examples have to work.
+fn verdicts_in(season: Season) -> List<Text> {
+  teams = season.league.teams.size
+  sim.allow_panics(4 * teams)  // Any of them may have two searches that run out of time.
+  expect send("official", sheet.write(season, 0)) == "OK"
+  wait(1m)
+  List.filled_by(teams, team => {
+    line = send("fan", "ASK t{team}")
+    expect scoreboard.still_works(season, team, line)
+    line.words().get(2) else panic("there's no verdict")
+  })
+}
+
+test "in a crowded table, a team that one ending in 16 puts through is alive" {
+  set_time_limit(120s)
+  with_server(() => {
+    for team, word in verdicts_in(fixtures.crowded_table(fixtures.crowded_figures)) {
+      match team {
+        5 | 7 => expect word == "eliminated"
+        10 | 14 => expect word is "alive" | "undecided"
+        else => expect word == "alive"
+      }
+    }
   })
 }
 

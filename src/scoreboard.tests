@@ -61,7 +61,7 @@ fn right_verdict(reachable: Set<Question>, team: Size) -> (Str?, List<Goal>) {
 }
 
 // Whether each of the line's examples reaches its goal, with the real outcomes put in.
-fn still_works(season: Season, team: Size, line: Str) -> Bool {
+pub fn still_works(season: Season, team: Size, line: Str) -> Bool {
   examples(line).all(((goal, pairs)) => {
     listed = Map.of_pairs(pairs)
     results = List.filled_by(season.finals.size, at => {
