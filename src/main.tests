@@ -7,7 +7,9 @@ import server/scenarios {
   set_disk_fault, start, wait, write_bytes,
 }
 import ./fixtures
+import ./model
 import ./points { Outcome }
+import ./questions { Question }
 import ./scoreboard { Scoreboard }
 import ./season { Season }
 import ./sheet
@@ -1133,6 +1135,21 @@ test "in a crowded table, a team that one ending in 16 puts through is alive" {
         10 | 14 => expect word is "alive" | "undecided"
         else => expect word == "alive"
       }
+    }
+  })
+}
+
+test "however a crowded table is shuffled, only a call closer than one in 100 is undecided" {
+  set_time_limit(120s)
+  var rng = random.new(each(0..20)), figures = copy fixtures.crowded_figures
+  rng.shuffle(edit figures[2..])
+  season = fixtures.crowded_table(figures, spots: rng.between(5, 7))
+  with_server("50ms", () => {
+    for team, word in verdicts_in(season) {
+      expect word != "searching"
+      if word != "undecided" { continue }
+      through = model.count_in_sample(season, Question { team, goal: :through }, 1_000, edit rng)
+      expect through < 10 or through > 990
     }
   })
 }

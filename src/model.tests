@@ -1,5 +1,6 @@
 // A slow, plain model that plays out every way that a season can end. It's written from SPEC.md,
 // README.md and NOTES.md, and calls none of the code that it checks.
+import random
 import ./league { League, Stat }
 import ./points { Outcome, Scoring }
 import ./questions { Goal, Question }
@@ -34,6 +35,21 @@ pub fn shows(season: Season, question: Question, results: [Outcome]) -> Bool {
   }
 
   reached(season, results).has(question)
+}
+
+// Where there are too many endings to play out, counts those of a fair sample that reach the goal.
+pub fn count_in_sample(season: Season, question: Question, size: Int, edit rng: random.Rng) -> Int {
+  options = List.filled_by(season.finals.size, game => {
+    Outcome.all.filter(outcome => can_happen(season, game, outcome))
+  })
+
+  var count = 0
+  for _ in 0..size {
+    results = options.map(outcomes => outcomes[rng.below(outcomes.size)])
+    if shows(season, question, results) { count += 1 }
+  }
+
+  count
 }
 
 // Ranks the teams, and sees which places each could take once those that are level are split.
