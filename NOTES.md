@@ -61,6 +61,10 @@ None.
 - With tiebreaks, a question is searched on points first, and then on tiebreaks if it's still open.
   Each gets the whole search time. Searches on tiebreaks leave a core free if there are several, and
   while one runs or waits, each new score has its question tried on points again.
+- When endings are counted, a game has four outcomes, or five with `tie`, even if overtime makes no
+  difference in that league.
+- Random endings are tried once a question has been open for 0.2 s, one question at a time, and have
+  a search time of their own. A question isn't `undecided` until they've been tried.
 - Questions are worked on whether or not a call is open for them.
 - Answers aren't saved. After a restart they're worked out again, and the examples may differ.
 - Connections with open calls may take three quarters, rounded down, of those that the server can

@@ -77,7 +77,7 @@ fn search_within_limit(season: Season, question: Question) -> Finding {
     none
   }
 
-  found else Finding.undecided(season, question)
+  found else Finding.by_sample(season, question) else Finding.undecided(season, question)
 }
 
 fn settle(edit board: Board, edit tally: Tally) {

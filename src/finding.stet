@@ -2,6 +2,7 @@
 // while it ran.
 import ./board { Answer, is_right }
 import ./questions { Question }
+import ./sampling
 import ./search
 import ./season { Season }
 
@@ -39,6 +40,14 @@ pub fn Finding.by_points(season: Season, question: Question) -> Finding? {
     :impossible => Finding { season, question, answer: :no(:search, season.finals) }
     :open(_) => none
   }
+}
+
+// Returns none if no ending in the sample reaches the goal.
+pub fn Finding.by_sample(season: Season, question: Question) -> Finding? {
+  require question.team < season.league.teams.size
+  claim if result is some(finding) { finding.season == season and finding.question == question }
+
+  Finding { season, question, answer: :yes(try sampling.find_example(season, question)) }
 }
 
 pub fn Finding.undecided(season: Season, question: Question) -> Finding {

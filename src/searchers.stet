@@ -15,9 +15,16 @@ import ./verdict
 // So they take turns, which leaves a thread for the questions that points alone can settle.
 shared port TiebreakTurns = semaphore.Semaphore
 
+// Samples are taken one at a time, so that they can't crowd out the searches either.
+shared port SampleTurns = semaphore.Semaphore
+
+// Most searches are over in this time, and cost less than a sample would.
+const head_start = 200ms
+
 // Returns when it's canceled. `limit` is the processor time that each search gets.
 pub fn run(limit: Duration) {
-  with TiebreakTurns = semaphore.Semaphore.new(max(cores.count() - 1, 1)) {
+  with TiebreakTurns = semaphore.Semaphore.new(max(cores.count() - 1, 1)),
+      SampleTurns = semaphore.Semaphore.new(1) {
     _ = tasks.map_index(max_teams, team => serve_team(Size(team), limit))
   }
 }
@@ -34,8 +41,39 @@ fn serve_team(team: Size, limit: Duration) {
   }
 }
 
-// Returns none if it's canceled.
+// Returns none if it's canceled. A question is only undecided once its search and its sample have
+// both failed to answer it.
 fn settle(limit: Duration, start: Snapshot, question: Question) -> Finding? {
+  (searched, sampled) = tasks.all(
+    () => stop_other_if_decided(search_in_full(limit, start, question)),
+    () => stop_other_if_decided(sample_later(limit, start.board.season, question)),
+  )
+  if is_decided(searched) { return searched }
+  if is_decided(sampled) { return sampled }
+  if tasks.is_canceled() { none } else { searched }
+}
+
+fn is_decided(found: Finding?) -> Bool {
+  found is some(finding) and finding.answer is not :undecided
+}
+
+fn stop_other_if_decided(take found: Finding?) -> Finding? {
+  if is_decided(found) { tasks.cancel_siblings() }
+  found
+}
+
+fn sample_later(limit: Duration, season: Season, question: Question) -> Finding? {
+  if tasks.sleep(min(head_start, limit)) is not :woke { return none }
+  semaphore.with_permit(
+    SampleTurns,
+    () => search_within(limit, season, question, :sample),
+  ) catch _ {
+    none
+  }
+}
+
+// Returns none if it's canceled.
+fn search_in_full(limit: Duration, start: Snapshot, question: Question) -> Finding? {
   season = start.board.season
   if search_within(limit, season, question, :points) is some(finding) { return finding }
 
@@ -60,7 +98,7 @@ fn retry_on_points(limit: Duration, start: Snapshot, question: Question) -> Find
   while wait_for_board(now => now.edition == start.edition and now.board.season.finals != tried)
       is some(now) {
     found = search_within(limit, now.board.season, question, :points)
-    if found is some(finding) and finding.answer is not :undecided { return found }
+    if is_decided(found) { return found }
     tried = now.board.season.finals
   }
 
@@ -93,9 +131,10 @@ fn next_question(snapshot: Snapshot, team: Size) -> Question? {
   verdict.next_question(snapshot.board, team)
 }
 
-type Depth = points | tiebreaks
+type Depth = sample | points | tiebreaks
 
-// Returns none if it's canceled, or if it only looked at points and they aren't enough.
+// Returns none if it's canceled, or if it only looked at a sample or at points, and that isn't
+// enough.
 fn search_within(limit: Duration, season: Season, question: Question, depth: Depth) -> Finding? {
   claim if result is some(finding) { finding.season == season and finding.question == question }
 
@@ -115,6 +154,7 @@ fn search_to(depth: Depth, season: Season, question: Question) -> Finding? {
   claim if result is some(finding) { finding.season == season and finding.question == question }
 
   match depth {
+    :sample => Finding.by_sample(season, question)
     :points => Finding.by_points(season, question)
     :tiebreaks => Finding.by_search(season, question)
   }

@@ -277,6 +277,38 @@ fn try_tangled_league(port: net.Port) {
   })
 }
 
+// ## Plenty of ways in
+
+// Eighteen teams, of which t0 and t1 get in with one ending in 16, though their searches get lost.
+// The other teams and games only make it as large as a league can be.
+fn crowded_league() -> Text {
+  figures = "0 0 0,0 0 0,4 2 2,3 1 1,2 1 1,1 0 0,2 1 1,1 0 0,4 2 1,"
+    + "2 1 1,2 1 0,2 1 1,4 2 1,2 1 0,0 0 0,2 1 1,2 1 1,1 0 0"
+  pairs = List.filled_by(9, i => (i, 17 - i)) + [(0, 16), (17, 15), (1, 14)]
+  var sheet = "LEAGUE spots=6 win=2 ot_loss=1 tiebreak=wins,head_to_head\n"
+  for team in 0..teams {
+    sheet.add("TEAM t{team} {figures.split(',').get(team) else "-9000"}\n")
+  }
+
+  for game in 0..games {
+    (home, away) = pairs.get(game) else (teams - 2, teams - 1)
+    sheet.add("GAME g{game} t{home} t{away}\n")
+  }
+
+  sheet + "END"
+}
+
+// Here too, each search has longer than a client will wait.
+fn try_crowded_league(port: net.Port) {
+  publish(port, crowded_league())
+  for team in ["t0", "t1"] {
+    with_client(port, fan => {
+      told = settled_verdict(edit fan, team)
+      check(told.starts_with("CALL {team} alive "), "a sample doesn't wait for the searches")
+    })
+  }
+}
+
 // ## A crowd of scoreboards
 
 const descriptors = 1_024
@@ -366,5 +398,8 @@ fn main() {
     try_hard_league(port)
   })
 
-  with_server("10m", port => try_tangled_league(port))
+  with_server("10m", port => {
+    try_tangled_league(port)
+    try_crowded_league(port)
+  })
 }
