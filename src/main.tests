@@ -1,4 +1,5 @@
 // These tests run the real main on a simulated network, disk and clock.
+import net
 import random
 import sim
 import tasks
@@ -1358,6 +1359,50 @@ test "when the disk is full, an UNDO gets down and the score stays" {
     reply = write_bytes("later", "UNDO g1 3 2\n", 10s)
     expect reply.bytes() == "ERR down\n" and reply.is_closed()
     expect standings("fan").contains("TEAM otters 22\n")
+  })
+}
+
+// ## Clients that close their sending side
+
+// Connects, sends the text and closes the sending side, as a pipe does.
+fn pipe(text: Str) -> net.Conn {
+  socket = net.connect("127.0.0.1", scenarios.port)
+  expect Net.write(socket, text) is :sent
+  Net.shutdown(socket)
+  socket
+}
+
+// Returns all that the server sends. It has to hang up within the time.
+fn lines_until_hang_up(socket: net.Conn, time: Duration) -> List<Text> {
+  var client = listener.wrap_outgoing(socket.id(), time), lines = List<Text>()
+  began = Clock.monotonic()
+  loop {
+    line = client.read_line(1 << 20) catch :closed { break }
+    lines.push(line.utf8_lossy())
+  }
+
+  expect Clock.monotonic() - began < time
+  lines
+}
+
+const level_race = """
+  LEAGUE spots=1 win=2
+  TEAM a 10
+  TEAM b 10
+  TEAM c 10
+  TEAM x 0
+  TEAM y 0
+  GAME g1 b c
+  GAME g2 x y
+  END
+  """
+
+test "a one-line script hears its search's answer, and is hung up on at once if it needs none" {
+  with_server(() => {
+    told = lines_until_hang_up(pipe("AUTH {token}\n{level_race}\nASK a\n"), 1s)
+    expect told.filter(line => line != "CALL a searching")
+      == ["OK", "OK", "CALL a eliminated by=search"]
+    expect lines_until_hang_up(pipe("ASK x\n"), 50ms) == ["CALL x eliminated by=bounds"]
   })
 }
 
