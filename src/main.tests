@@ -7,6 +7,7 @@ import server/scenarios {
   checkpoint, close, count_files_containing, kill, move_clock, power_loss, send_sigterm,
   set_disk_fault, start, wait, write_bytes,
 }
+import ./board { Board }
 import ./fixtures
 import ./model
 import ./points { Outcome }
@@ -14,6 +15,7 @@ import ./questions { Question }
 import ./scoreboard { Scoreboard }
 import ./season { Season }
 import ./sheet
+import ./verdict
 
 with scenarios
 
@@ -1403,6 +1405,38 @@ test "a one-line script hears its search's answer, and is hung up on at once if 
     expect told.filter(line => line != "CALL a searching")
       == ["OK", "OK", "CALL a eliminated by=search"]
     expect lines_until_hang_up(pipe("ASK x\n"), 50ms) == ["CALL x eliminated by=bounds"]
+  })
+}
+
+// Draws a close race in which some team has to wait for a search.
+fn race_to_search(has_tiebreaks: Bool, edit rng: random.Rng) -> Season {
+  loop {
+    season = fixtures.close_race(rng.below(1 << 40), has_tiebreaks)
+    board = Board(season)
+    for team in 0..season.league.teams.size {
+      if verdict.of(board, team) is :searching(_) { return season }
+    }
+  }
+}
+
+test "whatever league and scores a script sends, its last line for each team is the right verdict" (
+  seed: Int,
+  has_tiebreaks: Bool,
+) {
+  set_time_limit(120s)
+  with_server(() => {
+    var rng = random.new(seed)
+    var season = race_to_search(has_tiebreaks, edit rng)
+    var script = "AUTH {token}\n{sheet.write(season, 0)}\n"
+    for team in season.league.teams { script.add("ASK {team.name}\n") }
+    while season.finals.has(none) and rng.chance(0.4) {
+      (game, outcome) = fixtures.next_score(season, edit rng)
+      script.add("FINAL g{game} {goals(outcome)}\n")
+      _ = season.record(game, outcome)
+    }
+
+    var board = Scoreboard()
+    board.hear_all(season, lines_until_hang_up(pipe(script), 1s).filter(line => line != "OK"))
   })
 }
 

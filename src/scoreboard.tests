@@ -30,6 +30,13 @@ pub fn Scoreboard.hear_undo(edit self, season: Season, text: Str) {
   @show(season, text)
 }
 
+// Takes in lines that scores may have overtaken, and checks only what the scoreboard ends up with.
+pub fn Scoreboard.hear_all(edit self, season: Season, lines: [Text]) {
+  for line in lines { @lines[team_of(line)] = line }
+
+  @check(season)
+}
+
 fn team_of(line: Str) -> Size {
   words = line.words().list()
   expect words[0] == "CALL"
@@ -43,6 +50,10 @@ fn Scoreboard.show(edit self, season: Season, text: Str) {
     @lines[team_of(line)] = line
   }
 
+  @check(season)
+}
+
+fn Scoreboard.check(self, season: Season) {
   expect @lines.size == season.league.teams.size
   reachable = model.reachable(season)
   for team, line in @lines {
