@@ -70,5 +70,7 @@ None.
 - Connections with open calls may take three quarters, rounded down, of those that the server can
   hold. Each counts once, even an official's, until its last call is dropped or gone, or it ends.
 - An `ASK` only gets `full` if nothing else is wrong with it. No open call is closed to make room.
+- A client that closes its sending side partway through a request is hung up on at once. One that
+  closes between requests may keep its place until its searches end, even if it has really left.
 - A connection with no open calls is closed after five idle minutes, counted from its last request
   or its last `GONE`. A request, including a whole league, has 30 seconds to arrive.

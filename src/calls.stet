@@ -55,6 +55,11 @@ pub fn Calls.teams(self) -> List<Text> { @by_team.keys() }
 
 pub fn Calls.is_empty(self) -> Bool { @by_team.is_empty() }
 
+// Whether some call has been promised another line.
+pub fn Calls.is_any_searching(self) -> Bool {
+  @by_team.any((_, told) => told.verdict is :searching(_))
+}
+
 // Returns the line to send.
 pub fn Calls.open(edit self, snapshot: Snapshot, name: Str) -> Text fails Rejection {
   // A call for one of the league's teams is only refused if it needs a place, and none is free.

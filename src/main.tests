@@ -792,7 +792,7 @@ fn with_small_server(capacity: Int, scenario: fn()) {
       run(listener.Options { ..talk.options, max_connections: capacity })
       0
     },
-    settings: ["--listen", "127.0.0.1:8090", "TOKENS=ann:{token}"],
+    settings: ["--listen", "127.0.0.1:8090", "--search-time", "500ms", "TOKENS=ann:{token}"],
     () => {
       send_as_new_official(town)
       scenario()
@@ -1437,6 +1437,41 @@ test "whatever league and scores a script sends, its last line for each team is 
 
     var board = Scoreboard()
     board.hear_all(season, lines_until_hang_up(pipe(script), 1s).filter(line => line != "OK"))
+  })
+}
+
+// In a simulation, each of the hawks' two questions stays open until its sample has been taken.
+fn with_hard_race(scenario: fn()) {
+  sim.allow_panics(4)
+  with_small_server(4, () => {
+    sign_in("official")
+    replace_league("official", hard_race())
+    close("official")
+    scenario()
+  })
+}
+
+test "scripts that are waiting hold their places, until undecided ends the wait" {
+  with_hard_race(() => {
+    scripts = List.filled_by(3, _ => pipe("ASK t0\nASK hawks\n"))
+    wait(20ms)
+    expect send("late", "ASK t0") == "ERR full"
+    for script in scripts {
+      expect lines_until_hang_up(script, 1s)[1..]
+        == ["CALL hawks searching", "CALL hawks undecided"]
+    }
+
+    expect send("later", "ASK t0").starts_with("CALL t0 alive ")
+  })
+}
+
+test "a script that has dropped its call, or is cut off in a request, is hung up on at once" {
+  with_hard_race(() => {
+    ending = each("DROP hawks\n", "FINAL g1 3 2", "LEAGUE spots=1 win=2\nTEAM a 0\n")
+    told = lines_until_hang_up(pipe("AUTH {token}\nASK hawks\n{ending}"), 50ms)
+    expect told[..2] == ["OK", "CALL hawks searching"]
+    expect told[2..].join("") == if ending.starts_with("DROP") { "OK" } else { "" }
+    expect standings("fan") == hard_race().cut('\n').1
   })
 }
 

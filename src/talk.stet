@@ -79,13 +79,36 @@ fn Session.next_request(edit self, edit connection: listener.Connection) -> Text
     if @calls.is_empty() { break }  // The last of its teams has gone.
     change = state.watch_after(snapshot.revision)
     connection.mark_idle()
-    line = connection.read_line_or(max_line_size, change.key, () => change.is_due()) else continue
-    return line.utf8_lossy()
+    arrived = connection.read_line_or(
+      max_line_size,
+      change.key,
+      () => change.is_due(),
+    ) catch :closed {
+      // A client that has sent its last request may still be listening for a search's answer.
+      if connection.buffered_size() > 0 or not @calls.is_any_searching() {
+        fail listener.EndReason.closed
+      }
+
+      wait_without_input(edit connection, change)
+      continue
+    }
+
+    if arrived is some(line) { return line.utf8_lossy() }
   }
 
   connection.idle_timeout = idle_timeout
   connection.mark_idle()  // A shutdown doesn't wait for a connection that is between requests.
   connection.read_line(max_line_size).utf8_lossy()
+}
+
+// A shutdown only interrupts a wait for input, so this one has to look out for it.
+fn wait_without_input(edit connection: listener.Connection, change: saved_state.Watch) {
+  connection.flush()
+  while not listener.is_draining() {
+    if connection.wait_for(change.key, 100ms, () => change.is_due()) is :condition_met { return }
+  }
+
+  fail listener.EndReason.draining
 }
 
 fn send_news(edit calls: Calls, edit connection: listener.Connection, snapshot: Snapshot) {

@@ -309,6 +309,20 @@ fn try_crowded_league(port: net.Port) {
   }
 }
 
+// ## A script that's waiting
+
+// Returns a client that has closed its sending side, and is waiting for a long search.
+fn waiting_script(port: net.Port) -> Fan {
+  publish(port, hard_league())
+  socket = net.connect("127.0.0.1", port)
+  var client = listener.wrap_outgoing(socket.id(), 60s)
+  check(request(edit client, "ASK hawks") == "CALL hawks searching", "the hawks need a search")
+  Net.shutdown(socket)
+  client.idle_timeout = 500ms
+  check(not is_hung_up(edit client), "the server waits for the answer")
+  Fan { socket, client }
+}
+
 // ## A crowd of scoreboards
 
 const descriptors = 1_024
@@ -386,7 +400,9 @@ fn with_server<E>(search_time: Literal, work: fn(net.Port) fails E) {
   if Exec.stream(server, :output)?.next() is none { panic("the server didn't start") }
 
   work(port)
-  check(exec.stop(server, :term, 10s) is :exited(0), "the server stops cleanly")
+
+  // A client that held it up would do so for over 3 s.
+  check(exec.stop(server, :term, 2s) is :exited(0), "the server stops cleanly, and at once")
 }
 
 fn main() {
@@ -398,8 +414,10 @@ fn main() {
     try_hard_league(port)
   })
 
+  var scripts = List<Fan>()  // These are still connected when the server is stopped.
   with_server("10m", port => {
     try_tangled_league(port)
     try_crowded_league(port)
+    scripts.push(waiting_script(port))
   })
 }
