@@ -1475,6 +1475,30 @@ test "a script that has dropped its call, or is cut off in a request, is hung up
   })
 }
 
+// ## Blank lines
+
+test "a stray Enter leaves a scoreboard's calls open" {
+  with_town(() => {
+    expect send("scoreboard", "ASK hawks\n\n  \nDROP x")
+      == "CALL hawks alive through=g1:away,g2:away,g3:home miss=g1:home,g2:away,g3:away\nOK"
+    expect send("official", "FINAL g2 3 2 OT\nFINAL g3 1 4") == "OK\nOK"
+    expect receive("scoreboard") == "CALL hawks tiebreak by=bounds level=g1:away"
+
+    reply = write_bytes("scoreboard", "HELLO\n", 1s)
+    expect reply.bytes() == "ERR unknown_command\n" and reply.is_closed()
+  })
+}
+
+test "a blank line in a sheet is skipped, but has a number" {
+  with_server(() => {
+    spaced = town.replace("GAME g1", "\nGAME g1")
+    expect send("official", spaced) == "OK"
+    expect standings("fan") == town.cut('\n').1
+    expect refusal_of(spaced.replace("g1 otters hawks", "g1 bears wolfs"))
+      == "ERR unknown_team line=7"
+  })
+}
+
 // ## The whole server against the plain model
 
 type Event = score | repeated_score | contradicted_score | undo | power_cut
