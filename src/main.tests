@@ -1499,6 +1499,25 @@ test "a blank line in a sheet is skipped, but has a number" {
   })
 }
 
+const blanks: List<Text> = ["", " ", "\t", "\r", " \r\t \r"]
+
+test "wherever blank lines are put in a session, it gets the same replies" (gaps: List<(u8, u8)>) {
+  set_time_limit(120s)
+  with_server(() => {
+    session = "AUTH {token}\n{town}\nFINAL g2 3 2\nASK wolves\nUNDO g1 1 0\nTABLE"
+    var lines = session.lines().map(line => "{line}")
+    for (at, kind) in gaps {
+      lines.insert(at % (lines.size + 1), blanks[kind % blanks.size])
+    }
+
+    reply = write_bytes("client", "{lines.join("\n")}\n", 10s)
+    expect not reply.is_closed()
+    expect reply.bytes().utf8_lossy()
+      == "OK\nOK\nOK\nCALL wolves eliminated by=bounds\nERR not_final\n"
+        + "ROW 1 bears 32\nROW 2 otters 20\nROW 3 hawks 19\nROW 4 wolves 10\nEND\n"
+  })
+}
+
 // ## The whole server against the plain model
 
 type Event = score | repeated_score | contradicted_score | undo | power_cut
