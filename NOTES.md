@@ -72,5 +72,7 @@ None.
 - An `ASK` only gets `full` if nothing else is wrong with it. No open call is closed to make room.
 - A client that closes its sending side partway through a request is hung up on at once. One that
   closes between requests may keep its place until its searches end, even if it has really left.
-- A connection with no open calls is closed after five idle minutes, counted from its last request
-  or its last `GONE`. A request, including a whole league, has 30 seconds to arrive.
+- A connection with no open calls is closed after five idle minutes, counted from its last request,
+  blank line or `GONE`. A request, including a whole league and its blank lines, has 30 seconds to
+  arrive.
+- A line of over 256 bytes is `too_long`, even if it's blank.

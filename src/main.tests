@@ -1453,7 +1453,7 @@ fn with_hard_race(scenario: fn()) {
 
 test "scripts that are waiting hold their places, until undecided ends the wait" {
   with_hard_race(() => {
-    scripts = List.filled_by(3, _ => pipe("ASK t0\nASK hawks\n"))
+    scripts = ["", "\n", " "].map(blank => pipe("ASK t0\nASK hawks\n{blank}"))
     wait(20ms)
     expect send("late", "ASK t0") == "ERR full"
     for script in scripts {
@@ -1515,6 +1515,43 @@ test "wherever blank lines are put in a session, it gets the same replies" (gaps
     expect reply.bytes().utf8_lossy()
       == "OK\nOK\nOK\nCALL wolves eliminated by=bounds\nERR not_final\n"
         + "ROW 1 bears 32\nROW 2 otters 20\nROW 3 hawks 19\nROW 4 wolves 10\nEND\n"
+  })
+}
+
+test "a blank line restarts the five idle minutes, and doesn't start a request's 30 seconds" {
+  with_town(() => {
+    for blank in blanks {
+      wait(280s)
+      expect send("official", blank) == ""
+    }
+
+    wait(280s)
+    _ = write_bytes("official", "FINAL g1", 1s)
+    wait(20s)
+    expect send("official", " 3 2\n") == "OK"
+    wait(310s)
+    expect is_closed("official")
+  })
+}
+
+test "blank lines give a sheet no more time" {
+  with_server(() => {
+    _ = write_bytes("official", "LEAGUE spots=1 win=2\n", 1s)
+    for _ in 0..2 {
+      wait(11s)
+      expect not write_bytes("official", "\n", 1s).is_closed()
+    }
+
+    wait(11s)
+    expect is_closed("official")
+  })
+}
+
+test "blank lines count for a sheet's length" {
+  with_server(() => {
+    longest = "LEAGUE spots=1 win=2\nTEAM a 0\n" + "\n".repeat(4_064)
+    expect refusal_of("{longest}\nEND") == "ERR too_long"
+    expect send("official", "{longest}END") == "OK"
   })
 }
 

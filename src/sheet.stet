@@ -14,7 +14,10 @@ pub fn max_lines(heading: Str) -> Int {
   1 + max_teams + max_games + if has_tiebreaks { max_pairs } else { 0 }
 }
 
-// Lines count from 1.
+// A blank line is skipped, whether it's in a sheet or between requests.
+pub fn is_blank(line: [u8]) -> Bool { line.all(byte => byte is ' ' | '\t' | '\r') }
+
+// Lines count from 1, including blank ones.
 pub data BadLine { number: Int, reason: Rejection }
 
 // `version` is that of the standings that the sheet was made from. It's kept as it was written,
@@ -24,13 +27,14 @@ pub data Sheet { league: League, version: Text? = none }
 type Setting = spots | win | loss | ot_win | ot_loss | tie | tiebreak | version
 
 pub fn parse(heading: Str, lines: [Text]) -> Sheet fails BadLine {
-  // **Sheets.** No team, pair or game is listed twice, and no line is left out.
+  // **Sheets.** No team, pair or game is listed twice, and only blank lines are left out.
   claim if succeeds {
     result.league.has_distinct_names() and result.league.has_distinct_pairs()
   }
 
   claim if succeeds {
-    result.league.teams.size + result.league.meetings.size + result.league.games.size == lines.size
+    result.league.teams.size + result.league.meetings.size + result.league.games.size
+      == lines.count(line => not is_blank(line))
   }
 
   claim if succeeds { keeps_version(heading, result.version) }
@@ -46,7 +50,10 @@ pub fn parse(heading: Str, lines: [Text]) -> Sheet fails BadLine {
     invariant every game in games { game_names.has(game.name) }
     invariant meetings.all_distinct(meeting => meeting.pair())
     invariant every meeting in meetings { pair_lines.has(meeting.pair()) }
-    invariant teams.size + meetings.size + games.size == at
+    invariant teams.size + meetings.size + games.size
+      == lines[..at].count(done => not is_blank(done))
+
+    if is_blank(line) { continue }
 
     {
       match line.words().list() {

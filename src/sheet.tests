@@ -48,7 +48,7 @@ test "a bad heading is told why" {
 
 test "a bad line is told why, and where it is" {
   cases: List<(Text, Rejection)> = [
-    ("", :bad_request),
+    ("\u{a0}", :bad_request),
     ("TEAM ice hogs 3", :bad_request),
     ("TEAM a,b 3", :bad_name),
     ("TEAM otters 3", :duplicate),
@@ -65,6 +65,13 @@ test "a bad line is told why, and where it is" {
     "GAME g1 otters bears",
     line,
   ]) fails BadLine { number: 5, reason }
+}
+
+test "blank lines count in the number of a line that's found to be bad at the end" {
+  expect parse(heading, ["", "TEAM a 0", " ", "TEAM b 1000000", "GAME g1 a b"]) fails BadLine {
+    number: 5,
+    reason: :bad_points,
+  }
 }
 
 test "a league has room for 64 teams and 4,000 games" {

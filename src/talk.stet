@@ -42,6 +42,7 @@ pub fn handle_connection(edit connection: listener.Connection, tokens: config.To
   var session = Session {}
   loop {
     line = session.next_request(edit connection)
+    if sheet.is_blank(line) { continue }
     reply = session.respond(edit connection, line, tokens) catch e {
       refusal: Text = match e {
         Rejection(reason) if reason.ends_connection() =>
@@ -85,7 +86,7 @@ fn Session.next_request(edit self, edit connection: listener.Connection) -> Text
       () => change.is_due(),
     ) catch :closed {
       // A client that has sent its last request may still be listening for a search's answer.
-      if connection.buffered_size() > 0 or not @calls.is_any_searching() {
+      if not sheet.is_blank(connection.buffered()) or not @calls.is_any_searching() {
         fail listener.EndReason.closed
       }
 
