@@ -1,33 +1,28 @@
-// Leagues for the other tests.
+// Seasons for the other tests. The sheets of those that have names are in test/leagues.stet.
 import random
+import /test/leagues
 import ./points { Outcome }
 import ./season { Season }
 import ./sheet
 
-// `lines` has a team or a game on each line, as a sheet does.
-pub fn season_of(settings: Str, lines: Str) -> Season {
-  parsed = sheet.parse("LEAGUE {settings}", lines.lines().map(line => "{line}")) catch bad {
+// Reads a whole sheet, from LEAGUE to END.
+pub fn season_from(text: Str) -> Season {
+  lines = text.lines().map(line => "{line}")
+  parsed = sheet.parse(lines[0], lines[1..lines.size - 1]) catch bad {
     panic("line {bad.number} of the sheet is bad: {bad.reason.name}")
   }
 
   Season(parsed.league)
 }
 
-// The bears are safe, the wolves are out, and the other two are after the second spot.
-pub fn town() -> Season {
-  season_of(
-    "spots=2 win=2 ot_loss=1",
-    """
-      TEAM bears 30
-      TEAM otters 20
-      TEAM hawks 19
-      TEAM wolves 10
-      GAME g1 otters hawks
-      GAME g2 bears otters
-      GAME g3 hawks wolves
-      """,
-  )
+// `lines` has a team or a game on each line, as a sheet does.
+pub fn season_of(settings: Str, lines: Str) -> Season {
+  season_from("LEAGUE {settings}\n{lines}\nEND")
 }
+
+pub fn town() -> Season { season_from(leagues.town) }
+
+pub fn hidden_elimination() -> Season { season_from(leagues.hidden_elimination) }
 
 // The systems that leagues use, and a few that none would.
 pub const systems: List<Text> = [
@@ -108,34 +103,4 @@ pub fn played_score(season: Season, edit rng: random.Rng) -> (Size, Outcome)? {
   played = List.filled_by(season.finals.size, at => at).filter(at => season.finals[at] is not none)
   game = Size(try rng.choice(played))
   (game, try season.finals[game])
-}
-
-// The hawks lead, but can't finish first: one of the two teams behind them has to win g1.
-pub fn hidden_elimination() -> Season {
-  season_of(
-    "spots=1 win=2 ot_loss=1",
-    """
-      TEAM hawks 11
-      TEAM bears 10
-      TEAM otters 10
-      TEAM wolves 0
-      TEAM foxes 0
-      GAME g1 bears otters
-      GAME g2 wolves foxes
-      """,
-  )
-}
-
-// Each team's points, wins and regulation wins.
-pub const crowded_figures: List<Text> = [
-  "0 0 0", "0 0 0", "4 2 2", "3 1 1", "2 1 1", "1 0 0", "2 1 1", "1 0 0", "4 2 1",
-  "2 1 1", "2 1 0", "2 1 1", "4 2 1", "2 1 0", "0 0 0", "2 1 1", "2 1 1", "1 0 0",
-]
-
-// So many of these 18 teams can finish level that a search on head to head gets lost among them.
-pub fn crowded_table(figures: [Text], spots: Int = 6) -> Season {
-  pairs = List.filled_by(9, i => (i, 17 - i)) + [(0, 16), (17, 15), (1, 14)]
-  lines = List.filled_by(figures.size, i => "TEAM t{i} {figures[i]}")
-    + List.filled_by(pairs.size, i => "GAME g{i + 1} t{pairs[i].0} t{pairs[i].1}")
-  season_of("spots={spots} win=2 ot_loss=1 tiebreak=wins,head_to_head", lines.join("\n"))
 }

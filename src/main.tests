@@ -7,6 +7,10 @@ import server/scenarios {
   checkpoint, close, count_files_containing, kill, move_clock, power_loss, send_sigterm,
   set_disk_fault, start, wait, write_bytes,
 }
+import /test/leagues {
+  all_level, crowded_figures, crowded_table, hard_race, hidden_elimination, three_way, town,
+  town_with_records,
+}
 import ./board { Board }
 import ./fixtures
 import ./model
@@ -20,18 +24,6 @@ import ./verdict
 with scenarios
 
 const token = "a-token-for-the-tests"
-
-const town = """
-  LEAGUE spots=2 win=2 ot_loss=1
-  TEAM bears 30
-  TEAM otters 20
-  TEAM hawks 19
-  TEAM wolves 10
-  GAME g1 otters hawks
-  GAME g2 bears otters
-  GAME g3 hawks wolves
-  END
-  """
 
 // Starts the server, and signs in the connection named "official".
 fn with_server(search_time: Str = "500ms", scenario: fn()) {
@@ -124,7 +116,7 @@ test "signing in covers one connection, and a denied request changes nothing" {
   with_town(() => {
     before = send("official", "SHOW")
     close("official")
-    request = each(close_race, "FINAL g1 3 2")
+    request = each(hidden_elimination, "FINAL g1 3 2")
     expect send(each("fan", "official"), request) == "ERR denied"
     expect send("witness", "SHOW") == before
   })
@@ -395,19 +387,6 @@ test "a shutdown doesn't wait for a scoreboard" {
   })
 }
 
-// The hawks lead, but one of the two teams behind them has to win g1.
-const close_race = """
-  LEAGUE spots=1 win=2 ot_loss=1
-  TEAM hawks 11
-  TEAM bears 10
-  TEAM otters 10
-  TEAM wolves 0
-  TEAM foxes 0
-  GAME g1 bears otters
-  GAME g2 wolves foxes
-  END
-  """
-
 // Opens a call, and returns the last thing that it's told once the searches are done.
 fn final_word(connection: Str, team: Str) -> Text {
   told = send(connection, "ASK {team}") + "\n" + receive(connection)
@@ -416,7 +395,7 @@ fn final_word(connection: Str, team: Str) -> Text {
 
 test "a search settles what the bounds can't, and its answer outlasts a score and a restart" {
   with_server(() => {
-    expect send("official", close_race) == "OK"
+    expect send("official", hidden_elimination) == "OK"
     expect final_word("scoreboard", "hawks") == "CALL hawks eliminated by=search"
     expect send("official", "FINAL g2 1 0") == "OK"
     expect receive("scoreboard") == ""
@@ -440,13 +419,13 @@ test "even the 64th team's question is searched, before anyone asks" {
 test "a search never answers for a league that has replaced its own" {
   with_server(() => {
     sign_in("other")
-    easier = close_race.replace("hawks 11", "hawks 12")
+    easier = hidden_elimination.replace("hawks 11", "hawks 12")
 
     // With the clock set back, versions go up by one, so two sheets can be sent in one write.
     expect send("official", all_level) == "OK"
     version = version_of(send("official", "SHOW"))
     move_clock(-1h)
-    sheets = "{with_version(close_race, version)}\n{with_version(easier, version + 1)}"
+    sheets = "{with_version(hidden_elimination, version)}\n{with_version(easier, version + 1)}"
     (reply, _) = simulate(only: [], () => {
       tasks.all(() => send("official", sheets), () => send("other", "FINAL g2 1 0"))
     })
@@ -464,7 +443,7 @@ test "a search never answers for a league that has replaced its own" {
 
 test "questions are still settled when the disk is full, though no score can be saved" {
   with_server(() => {
-    expect send("official", close_race) == "OK"
+    expect send("official", hidden_elimination) == "OK"
     send_sigterm()
     set_disk_fault(:full)
     start([])
@@ -473,14 +452,6 @@ test "questions are still settled when the disk is full, though no score can be 
     expect send("later", "FINAL g1 1 0") == "ERR down"
     expect final_word("scoreboard", "hawks") == "CALL hawks eliminated by=search"
   })
-}
-
-// The hawks have finished, a point ahead of 63 rivals, who meet in 21 round robins of three. At
-// least two from each will pass them, but the search has too many ways to pick those two.
-fn hard_race() -> Text {
-  teams = List.filled_by(63, i => "TEAM t{i} 10")
-  games = List.filled_by(63, i => "GAME g{i} t{i} t{i / 3 * 3 + (i + 1) % 3}")
-  "LEAGUE spots=42 win=2\nTEAM hawks 11\n{(teams + games).join("\n")}\nEND"
 }
 
 test "a search that runs out of time answers undecided" {
@@ -576,7 +547,7 @@ test "a resent score, a rejected one and a crash leave a sheet good" {
 
 test "a search leaves a sheet good" {
   with_server(() => {
-    shown = send("official", "{close_race}\nSHOW").trim_prefix("OK\n")
+    shown = send("official", "{hidden_elimination}\nSHOW").trim_prefix("OK\n")
     expect final_word("scoreboard", "hawks") == "CALL hawks eliminated by=search"
     expect send("official", shown) == "OK"
   })
@@ -899,20 +870,15 @@ test "whatever scoreboards do, an ASK is refused just if no place is free, and a
 
 // ## Tiebreaks
 
-// Supplies the town's league with tiebreaks and records, and plays all of its games but g1.
-fn send_league_a(tiebreaks: Str, meeting: Str = "", version: Int = 0) {
-  text = with_version(town, version)
-    .replace("ot_loss=1", "ot_loss=1 tiebreak={tiebreaks}")
-    .replace("bears 30", "bears 30 15 12")
-    .replace("otters 20", "otters 20 9 6")
-    .replace("hawks 19", "hawks 19 8 6")
-    .replace("wolves 10", "wolves 10 4 3\n{meeting}".trim_end())
+// Supplies the town with tiebreaks and records, and plays all of its games but g1.
+fn play_town_until_g1(tiebreaks: Str, meeting: Str = "", version: Int = 0) {
+  text = with_version(town_with_records(tiebreaks, meeting), version)
   expect send("official", "{text}\nFINAL g2 3 2 OT\nFINAL g3 1 4") == "OK\nOK\nOK"
 }
 
 test "each game counts once in every record, through a resend, a crash and a sheet sent back" {
   with_server(() => {
-    send_league_a("head_to_head", "MET hawks otters 2 3")
+    play_town_until_g1("head_to_head", "MET hawks otters 2 3")
     expect send("official", "FINAL g3 1 4") == "OK"
     kill()
     start([])
@@ -941,7 +907,7 @@ test "each game counts once in every record, through a resend, a crash and a she
 
 test "a team that can only draw level on points is alive if it would win the tiebreak" {
   with_server(() => {
-    send_league_a("regulation_wins,wins")
+    play_town_until_g1("regulation_wins,wins")
     expect send("scoreboard", "ASK hawks\nASK otters") == """
       CALL hawks alive through=g1:away miss=g1:home
       CALL otters alive through=g1:home miss=g1:away
@@ -957,18 +923,18 @@ test "a team that can only draw level on points is alive if it would win the tie
 
 test "a team that would still be level after the league's tiebreaks is told tiebreak" {
   with_server(() => {
-    send_league_a("wins")
+    play_town_until_g1("wins")
     expect send("fan", "ASK hawks") == "CALL hawks tiebreak by=bounds level=g1:away"
   })
 }
 
 test "head to head counts the game that's still to play" {
   with_server(() => {
-    send_league_a("head_to_head", "MET otters hawks 4 1")
+    play_town_until_g1("head_to_head", "MET otters hawks 4 1")
     expect final_word("first", "hawks") == "CALL hawks eliminated by=search"
     expect final_word("second", "otters") == "CALL otters clinched by=search through=g1:home"
 
-    send_league_a("head_to_head", "MET hawks otters 2 3", version_of(send("official", "SHOW")))
+    play_town_until_g1("head_to_head", "MET hawks otters 2 3", version_of(send("official", "SHOW")))
     expect final_word("third", "hawks") == "CALL hawks alive through=g1:away miss=g1:home"
   })
 }
@@ -993,7 +959,7 @@ test "anyone may ask for the table, where teams that are still level share a ran
   with_server(() => {
     expect send("fan", "TABLE\nTABLE now") == "ERR no_league\nERR bad_request"
     if each(true, false) {
-      send_league_a("wins")
+      play_town_until_g1("wins")
     } else {
       expect send("official", "{town}\nFINAL g2 3 2 OT\nFINAL g3 1 4") == "OK\nOK\nOK"
     }
@@ -1003,17 +969,6 @@ test "anyone may ask for the table, where teams that are still level share a ran
       == "ROW 1 bears 32\nROW 2 otters 21\nROW 2 hawks 21\nROW 4 wolves 12\nEND"
   })
 }
-
-const all_level = """
-  LEAGUE spots=2 win=2 ot_loss=1 tiebreak=head_to_head,wins
-  TEAM c 20 8 8
-  TEAM b 20 9 9
-  TEAM a 20 7 7
-  MET a b 2 2
-  MET a c 4 0
-  MET b c 1 3
-  END
-  """
 
 test "head to head isn't applied again to the teams that it leaves level" {
   with_server(() => {
@@ -1029,20 +984,6 @@ test "head to head isn't applied again to the teams that it leaves level" {
     expect send("official", "ASK a") == "CALL a eliminated by=bounds"
   })
 }
-
-// If c wins, it's level with a and b.
-const three_way = """
-  LEAGUE spots=1 win=2 tiebreak=head_to_head
-  TEAM a 20
-  TEAM b 20
-  TEAM c 18
-  TEAM d 0
-  MET a b 4 2
-  MET a c 0 4
-  MET b c 4 0
-  GAME g1 c d
-  END
-  """
 
 test "a game between two other teams can decide which teams head to head is among" {
   with_server(() => {
@@ -1132,7 +1073,7 @@ fn verdicts_in(season: Season) -> List<Text> {
 test "in a crowded table, a team that one ending in 16 puts through is alive" {
   set_time_limit(120s)
   with_server(() => {
-    for team, word in verdicts_in(fixtures.crowded_table(fixtures.crowded_figures)) {
+    for team, word in verdicts_in(fixtures.season_from(crowded_table(crowded_figures))) {
       match team {
         5 | 7 => expect word == "eliminated"
         10 | 14 => expect word is "alive" | "undecided"
@@ -1144,9 +1085,9 @@ test "in a crowded table, a team that one ending in 16 puts through is alive" {
 
 test "however a crowded table is shuffled, only a call closer than one in 100 is undecided" {
   set_time_limit(120s)
-  var rng = random.new(each(0..20)), figures = copy fixtures.crowded_figures
+  var rng = random.new(each(0..20)), figures = copy crowded_figures
   rng.shuffle(edit figures[2..])
-  season = fixtures.crowded_table(figures, spots: rng.between(5, 7))
+  season = fixtures.season_from(crowded_table(figures, spots: rng.between(5, 7)))
   with_server("50ms", () => {
     for team, word in verdicts_in(season) {
       expect word != "searching"
@@ -1217,18 +1158,7 @@ test "a rejected UNDO is told why as a FINAL would be, and changes nothing" {
 
 test "an UNDO restores every record and survives a crash, but can't reach back past a sheet" {
   with_server(() => {
-    league = """
-      LEAGUE spots=2 win=2 ot_loss=1 tiebreak=head_to_head
-      TEAM bears 30 15 12
-      TEAM otters 20 9 6
-      TEAM hawks 19 8 6
-      TEAM wolves 10 4 3
-      MET otters hawks 3 2
-      GAME g1 otters hawks
-      GAME g2 bears otters
-      GAME g3 hawks wolves
-      END
-      """
+    league = town_with_records("head_to_head", "MET otters hawks 3 2")
     expect send("official", "{league}\nFINAL g2 3 2 OT\nFINAL g3 4 1\nUNDO g2 3 2 OT")
       == "OK\nOK\nOK\nOK"
     if each(true, false) { kill() } else { power_loss() }
@@ -1282,7 +1212,7 @@ test "calls stay open through an UNDO, and are told results that include its gam
 
 test "a search's answer outlasts a later slip, and is searched for again if it rested on the score" {
   with_server(() => {
-    expect send("official", close_race) == "OK"
+    expect send("official", hidden_elimination) == "OK"
     expect final_word("scoreboard", "hawks") == "CALL hawks eliminated by=search"
     expect send("official", "FINAL g2 1 0\nUNDO g2 1 0") == "OK\nOK"
     expect receive("scoreboard") == ""

@@ -7,6 +7,7 @@ import net
 import settings
 import tasks
 import server/listener
+import ./leagues { crowded_figures, crowded_pairs, hard_race, round_robins, town }
 
 const token: Literal = "a-token-for-this-script"
 const teams = 64
@@ -190,20 +191,8 @@ fn try_slips(port: net.Port, sheet: Str, has_tiebreaks: Bool) {
 
 // ## Running out of time
 
-// Most of a sheet. The hawks' rivals meet in round robins of three, and two from each will pass
-// them. Each round robin makes that about three times as long to search.
-fn round_robins(count: Int) -> Text {
-  var sheet = "LEAGUE spots={2 * count} win=2\nTEAM hawks 11\n"
-  for i in 0..3 * count { sheet.add("TEAM t{i} 10\n") }
-  for i in 0..3 * count { sheet.add("GAME g{i} t{i} t{i / 3 * 3 + (i + 1) % 3}\n") }
-
-  sheet
-}
-
-fn hard_league() -> Text { round_robins(21) + "END" }
-
-fn try_hard_league(port: net.Port) {
-  publish(port, hard_league())
+fn try_hard_race(port: net.Port) {
+  publish(port, hard_race())
   with_client(port, fan => {
     check(request(edit fan, "ASK hawks") == "CALL hawks searching", "the hawks need a search")
     check(request(edit fan, "ASK t0").starts_with("CALL t0 alive"), "others don't wait for it")
@@ -211,7 +200,7 @@ fn try_hard_league(port: net.Port) {
   })
 
   // The server is then stopped with this search under way.
-  publish(port, hard_league())
+  publish(port, hard_race())
 }
 
 // ## Scores during a search
@@ -279,19 +268,16 @@ fn try_tangled_league(port: net.Port) {
 
 // ## Plenty of ways in
 
-// Eighteen teams, of which t0 and t1 get in with one ending in 16, though their searches get lost.
+// In the crowded table, t0 and t1 get in with one ending in 16, though their searches get lost.
 // The other teams and games only make it as large as a league can be.
 fn crowded_league() -> Text {
-  figures = "0 0 0,0 0 0,4 2 2,3 1 1,2 1 1,1 0 0,2 1 1,1 0 0,4 2 1,"
-    + "2 1 1,2 1 0,2 1 1,4 2 1,2 1 0,0 0 0,2 1 1,2 1 1,1 0 0"
-  pairs = List.filled_by(9, i => (i, 17 - i)) + [(0, 16), (17, 15), (1, 14)]
   var sheet = "LEAGUE spots=6 win=2 ot_loss=1 tiebreak=wins,head_to_head\n"
   for team in 0..teams {
-    sheet.add("TEAM t{team} {figures.split(',').get(team) else "-9000"}\n")
+    sheet.add("TEAM t{team} {crowded_figures.get(team) else "-9000"}\n")
   }
 
   for game in 0..games {
-    (home, away) = pairs.get(game) else (teams - 2, teams - 1)
+    (home, away) = crowded_pairs.get(game) else (teams - 2, teams - 1)
     sheet.add("GAME g{game} t{home} t{away}\n")
   }
 
@@ -313,7 +299,7 @@ fn try_crowded_league(port: net.Port) {
 
 // Returns a client that has closed its sending side, and is waiting for a long search.
 fn waiting_script(port: net.Port) -> Fan {
-  publish(port, hard_league())
+  publish(port, hard_race())
   socket = net.connect("127.0.0.1", port)
   var client = listener.wrap_outgoing(socket.id(), 60s)
   check(request(edit client, "ASK hawks") == "CALL hawks searching", "the hawks need a search")
@@ -328,9 +314,6 @@ fn waiting_script(port: net.Port) -> Fan {
 const descriptors = 1_024
 const capacity = 704  // the connections that the server can hold with those
 const places = 528    // the connections that may have open calls
-
-const town = "LEAGUE spots=2 win=2 ot_loss=1\nTEAM bears 30\nTEAM otters 20\nTEAM hawks 19\n"
-  + "TEAM wolves 10\nGAME g1 otters hawks\nGAME g2 bears otters\nGAME g3 hawks wolves\nEND"
 
 // A connection that stays open until it's dropped.
 type Fan { socket: net.Conn, client: listener.Connection }
@@ -411,7 +394,7 @@ fn main() {
     try_largest_league(port, has_tiebreaks: false)
     try_largest_league(port, has_tiebreaks: true)
     try_busy_league(port)
-    try_hard_league(port)
+    try_hard_race(port)
   })
 
   var scripts = List<Fan>()  // These are still connected when the server is stopped.
