@@ -1,28 +1,24 @@
 import random
-import ./fixtures
+import ./fixtures { after_finding, after_score }
 import ./model
 
 const otters_through = Question { team: 1, goal: :through }
 
-fn after(board: Board, game: Size, outcome: Outcome) -> Board {
-  board.after_final(game, outcome) else panic("the score is new")
-}
-
 test "an example stays if the score is the one that it had, or one that works as well" {
   board = Board(fixtures.town())
   expect board.answer(otters_through) == :yes([:home, :away, :away])
-  expect after(board, 0, :home).answer(otters_through) == :yes([:home, :away, :away])
-  expect after(board, 2, :home_ot).answer(otters_through) == :yes([:home, :away, :home_ot])
+  expect after_score(board, 0, :home).answer(otters_through) == :yes([:home, :away, :away])
+  expect after_score(board, 2, :home_ot).answer(otters_through) == :yes([:home, :away, :home_ot])
 }
 
 test "an example that a score spoils is dropped, and its question is asked again" {
-  board = after(Board(fixtures.town()), 1, :home)
+  board = after_score(Board(fixtures.town()), 1, :home)
   expect board.answer(otters_through) == :yes([:home, :home, :away])
-  expect after(board, 0, :away).answer(otters_through) == :no(:bounds, [:away, :home, none])
+  expect after_score(board, 0, :away).answer(otters_through) == :no(:bounds, [:away, :home, none])
 }
 
 test "a score that's sent again changes nothing" {
-  expect after(Board(fixtures.town()), 0, :home).after_final(0, :home) is none
+  expect after_score(Board(fixtures.town()), 0, :home).after_final(0, :home) is none
 }
 
 test "as a season is played out, no answer is wrong, and in the end none is open" (
@@ -43,41 +39,38 @@ test "as a season is played out, no answer is wrong, and in the end none is open
 
     if is_over { return }
     (game, outcome) = fixtures.next_score(board.season, edit rng)
-    board = after(board, game, outcome)
+    board = after_score(board, game, outcome)
   }
 }
 
 const hawks_level = Question { team: 0, goal: :level }
 
-fn with_finding(board: Board, finding: Finding) -> Board {
-  board.after_search(finding) else panic("the finding is still of use")
-}
-
 test "a no from a search outlasts later scores, even those that came in as it ran" {
   board = Board(fixtures.hidden_elimination())
   finding = Finding.by_search(board.season, hawks_level)
   no = Answer.no(:search, rests_on: [none, none])
-  expect after(with_finding(board, finding), 1, :home).answer(hawks_level) == no
-  expect with_finding(after(board, 1, :home), finding).answer(hawks_level) == no
+  expect after_score(after_finding(board, finding), 1, :home).answer(hawks_level) == no
+  expect after_finding(after_score(board, 1, :home), finding).answer(hawks_level) == no
 }
 
 test "an undecided question is tried again after a score" {
   board = Board(fixtures.hidden_elimination())
   finding = Finding.undecided(board.season, hawks_level)
-  expect with_finding(board, finding).answer(hawks_level) == :undecided
-  expect after(with_finding(board, finding), 1, :home).answer(hawks_level) == :searching
-  expect with_finding(after(board, 1, :home), finding).answer(hawks_level) == :searching
+  expect after_finding(board, finding).answer(hawks_level) == :undecided
+  expect after_score(after_finding(board, finding), 1, :home).answer(hawks_level) == :searching
+  expect after_finding(after_score(board, 1, :home), finding).answer(hawks_level) == :searching
 }
 
 test "a finding is ignored if its question has been settled, or it's for another league" {
   board = Board(fixtures.hidden_elimination())
-  expect after(board, 0, :home).after_search(Finding.undecided(board.season, hawks_level)) is none
+  expect after_score(board, 0, :home).after_search(Finding.undecided(board.season, hawks_level))
+    is none
   expect board.after_search(Finding.by_search(fixtures.town(), hawks_level)) is none
 }
 
 test "a finding changes its own question's answer, and no other" {
   board = Board(fixtures.hidden_elimination())
-  next = with_finding(board, Finding.by_search(board.season, hawks_level))
+  next = after_finding(board, Finding.by_search(board.season, hawks_level))
   for question in model.all_questions(board.season) {
     expect (next.answer(question) != board.answer(question)) == (question == hawks_level)
   }
@@ -86,7 +79,7 @@ test "a finding changes its own question's answer, and no other" {
 // ## Taking a score back
 
 test "an example stays when a score is taken back, and a no that rested on the score goes" {
-  board = after(after(Board(fixtures.town()), 1, :home), 0, :away)
+  board = after_score(after_score(Board(fixtures.town()), 1, :home), 0, :away)
   hawks_through = Question { team: 2, goal: :through }
   expect board.answer(otters_through) is :no(_, _)
 
@@ -98,26 +91,26 @@ test "an example stays when a score is taken back, and a no that rested on the s
 test "a no from a search outlasts a slip that came after the search began" {
   board = Board(fixtures.hidden_elimination())
   finding = Finding.by_search(board.season, hawks_level)
-  slipped = after(board, 1, :home)
+  slipped = after_score(board, 1, :home)
   for undone in [
-    after(with_finding(board, finding), 1, :home).after_undo(1, :home),
-    with_finding(slipped, finding).after_undo(1, :home),
-    with_finding(slipped.after_undo(1, :home), finding),
+    after_score(after_finding(board, finding), 1, :home).after_undo(1, :home),
+    after_finding(slipped, finding).after_undo(1, :home),
+    after_finding(slipped.after_undo(1, :home), finding),
   ] {
     expect undone.answer(hawks_level) == :no(:search, [none, none])
   }
 }
 
 test "a no from a search that counted on a score is dropped with it, even if it comes in later" {
-  board = after(Board(fixtures.hidden_elimination()), 1, :home)
+  board = after_score(Board(fixtures.hidden_elimination()), 1, :home)
   finding = Finding.by_search(board.season, hawks_level)
-  expect with_finding(board, finding).after_undo(1, :home).answer(hawks_level) == :searching
+  expect after_finding(board, finding).after_undo(1, :home).answer(hawks_level) == :searching
   expect board.after_undo(1, :home).after_search(finding) is none
-  expect after(board.after_undo(1, :home), 1, :away).after_search(finding) is none
+  expect after_score(board.after_undo(1, :home), 1, :away).after_search(finding) is none
 }
 
 test "an undecided question is tried again after a score is taken back" {
-  board = after(Board(fixtures.hidden_elimination()), 1, :home)
-  undecided = with_finding(board, Finding.undecided(board.season, hawks_level))
+  board = after_score(Board(fixtures.hidden_elimination()), 1, :home)
+  undecided = after_finding(board, Finding.undecided(board.season, hawks_level))
   expect undecided.after_undo(1, :home).answer(hawks_level) == :searching
 }

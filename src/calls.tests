@@ -1,6 +1,6 @@
 import ./board { Board }
 import ./finding { Finding }
-import ./fixtures
+import ./fixtures { after_finding, after_score }
 import ./places { Pool }
 import ./questions { Question }
 
@@ -20,11 +20,11 @@ test "a call that's waiting for a search hears nothing until the search ends" {
   var calls = Calls()
   expect calls.open(snapshot_of(board), "a") == "CALL a searching through=g1:home,g2:home"
 
-  scored = board.after_final(1, :away) else panic("the score is new")
+  scored = after_score(board, 1, :away)
   expect calls.news(snapshot_of(scored), "a") is none
 
   finding = Finding.by_search(board.season, Question { team: 0, goal: :miss })
-  settled = scored.after_search(finding) else panic("the question is open")
+  settled = after_finding(scored, finding)
   expect calls.news(snapshot_of(settled), "a") == "CALL a clinched by=search through=g1:home"
   expect calls.news(snapshot_of(settled), "a") is none
 }
@@ -37,7 +37,7 @@ test "a call is answered afresh for a new league, even if its verdict is the sam
 }
 
 test "when a score is taken back, a call is told again if its results lack that game" {
-  scored = Board(fixtures.town()).after_final(1, :home_ot) else panic("the score is new")
+  scored = after_score(Board(fixtures.town()), 1, :home_ot)
   var calls = Calls()
   expect calls.open(snapshot_of(scored), "bears")
     == "CALL bears clinched by=bounds through=g1:away,g3:away"
@@ -55,7 +55,7 @@ test "a call whose results already had the outcome that's taken back is told not
   var calls = Calls()
   expect calls.open(snapshot_of(board), "bears").ends_with(" through=g1:away,g2:home,g3:away")
 
-  scored = board.after_final(1, :home) else panic("the score is new")
+  scored = after_score(board, 1, :home)
   expect calls.news(snapshot_of(scored), "bears") is none
   expect calls.news(snapshot_of(scored.after_undo(1, :home)), "bears") is none
 }

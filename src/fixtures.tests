@@ -1,6 +1,9 @@
-// Seasons for the other tests. The sheets of those that have names are in test/leagues.stet.
+// Seasons for the other tests, and the steps that play them out. The sheets of those that have
+// names are in test/leagues.stet.
 import random
 import /test/leagues
+import ./board { Board }
+import ./finding { Finding }
 import ./points { Outcome }
 import ./season { Season }
 import ./sheet
@@ -23,6 +26,11 @@ pub fn season_of(settings: Str, lines: Str) -> Season {
 pub fn town() -> Season { season_from(leagues.town) }
 
 pub fn hidden_elimination() -> Season { season_from(leagues.hidden_elimination) }
+
+// The same in small: c leads, but a or b has to win g1.
+pub fn rivals_meet(settings: Str = "spots=1 win=2") -> Season {
+  season_of(settings, "TEAM a 10\nTEAM b 10\nTEAM c 11\nGAME g1 a b")
+}
 
 // The systems that leagues use, and a few that none would.
 pub const systems: List<Text> = [
@@ -103,4 +111,12 @@ pub fn played_score(season: Season, edit rng: random.Rng) -> (Size, Outcome)? {
   played = List.filled_by(season.finals.size, at => at).filter(at => season.finals[at] is not none)
   game = Size(try rng.choice(played))
   (game, try season.finals[game])
+}
+
+pub fn after_score(board: Board, game: Size, outcome: Outcome) -> Board {
+  board.after_final(game, outcome) else panic("the score is new")
+}
+
+pub fn after_finding(board: Board, finding: Finding) -> Board {
+  board.after_search(finding) else panic("the finding is still of use")
 }

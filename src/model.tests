@@ -37,6 +37,17 @@ pub fn shows(season: Season, question: Question, results: [Outcome]) -> Bool {
   reached(season, results).has(question)
 }
 
+// Expects `find` to give a real example for each question that has one, and none for the rest.
+pub fn expect_agreement(season: Season, find: fn(Question) -> List<Outcome>?) {
+  possible = reachable(season)
+  for question in all_questions(season) {
+    match find(question) {
+      some(results) => expect shows(season, question, results)
+      none => expect not possible.has(question)
+    }
+  }
+}
+
 // Where there are too many endings to play out, counts those of a fair sample that reach the goal.
 pub fn count_in_sample(season: Season, question: Question, size: Int, edit rng: random.Rng) -> Int {
   options = List.filled_by(season.finals.size, game => {

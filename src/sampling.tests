@@ -12,13 +12,7 @@ test "with at most 125 endings left, a goal is found just if one of them reaches
     _ = season.record(game, outcome)
   }
 
-  reachable = model.reachable(season)
-  for question in model.all_questions(season) {
-    match find_example(season, question) {
-      some(results) => expect model.shows(season, question, results)
-      none => expect not reachable.has(question)
-    }
-  }
+  model.expect_agreement(season, question => find_example(season, question))
 }
 
 test "one ending in 125 is found, wherever its three games are among 4,000" {

@@ -4,17 +4,16 @@ import ./fixtures
 import ./model
 
 test "a team is out if its rivals can't all lose, because they play each other" {
-  season = fixtures.season_of("spots=1 win=2", "TEAM a 10\nTEAM b 10\nTEAM c 11\nGAME g1 a b")
+  season = fixtures.rivals_meet()
   question = Question { team: 2, goal: :level }
   expect not bounds.rules_out(season, question)
   expect find_example(season, question) is none
 }
 
 test "the point for an overtime loss can keep a team from clinching" {
-  lines = "TEAM a 10\nTEAM b 10\nTEAM c 11\nGAME g1 a b"
   question = Question { team: 2, goal: :miss }
-  expect find_example(fixtures.season_of("spots=2 win=2", lines), question) is none
-  expect find_example(fixtures.season_of("spots=2 win=2 ot_loss=1", lines), question)
+  expect find_example(fixtures.rivals_meet("spots=2 win=2"), question) is none
+  expect find_example(fixtures.rivals_meet("spots=2 win=2 ot_loss=1"), question)
     is some([:home_ot | :away_ot])
 }
 
@@ -34,18 +33,9 @@ test "when a tie gives out fewer points than a win, a team can need every game t
   expect find_example(season, Question { team: 3, goal: :through }) == [:tie, :tie, :tie]
 }
 
-fn expect_agreement(season: Season) {
-  reachable = model.reachable(season)
-  for question in model.all_questions(season) {
-    match find_example(season, question) {
-      some(results) => expect model.shows(season, question, results)
-      none => expect not reachable.has(question)
-    }
-  }
-}
-
 test "the search agrees with playing out every ending" (seed: Int, has_tiebreaks: Bool) {
-  expect_agreement(fixtures.close_race(seed, has_tiebreaks))
+  season = fixtures.close_race(seed, has_tiebreaks)
+  model.expect_agreement(season, question => find_example(season, question))
 }
 
 test "points alone settle every question in a league without tiebreaks" (seed: Int) {
@@ -95,5 +85,6 @@ test "it also agrees when a finished team depends on six games among a few rival
   }
 
   system = uneven_systems[rng.below(uneven_systems.size)]
-  expect_agreement(fixtures.season_of("spots={1 + rng.below(rivals)} {system}", lines.join("\n")))
+  season = fixtures.season_of("spots={1 + rng.below(rivals)} {system}", lines.join("\n"))
+  model.expect_agreement(season, question => find_example(season, question))
 }

@@ -107,10 +107,10 @@ test "a sheet is written as it's read" {
 
 test "a season that's shown and sent back has the same points, system and games left" (seed: Int) {
   season = fixtures.close_race(seed)
-  lines = write(season, 1).lines().map(line => "{line}")
-  expect lines.last() == "END"
+  shown = write(season, 1)
+  expect shown.lines().last() == "END"
 
-  again = parse(lines[0], lines[1..lines.size - 1]).league
+  again = fixtures.season_from(shown).league
   expect (again.scoring, again.spots) == (season.league.scoring, season.league.spots)
   expect again.teams.map(team => team.name) == season.league.teams.map(team => team.name)
   expect Season(again).standings() == season.standings()

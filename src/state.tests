@@ -1,6 +1,6 @@
 // These tests break each rule on purpose. No request does, so nothing else would notice if one were
 // weakened.
-import ./fixtures
+import ./fixtures { after_score }
 
 const noon = Moment.from_ms(43_200_000)
 
@@ -57,7 +57,7 @@ test "a change that takes a score back may drop that one, and do nothing else to
 }
 
 test "a score can't be saved without its board, nor a board without its score" {
-  board = sample().snapshot().board.after_final(1, :away) else panic("the score is new")
+  board = after_score(sample().snapshot().board, 1, :away)
   expect not is_allowed(state => state.save(board.season, noon))
   expect not is_allowed(state => state.publish(board, state.edition()))
   expect is_allowed(state => state.overwrite(board.season))

@@ -3,14 +3,8 @@ import ./model
 
 test "with no help from the search on points, it agrees with playing out every ending" (seed: Int) {
   season = fixtures.close_race(seed, has_tiebreaks: true)
-  reachable = model.reachable(season)
   start = season.finals.map(final => final else :home)
-  for question in model.all_questions(season) {
-    match find(season, question, start) {
-      some(results) => expect model.shows(season, question, results)
-      none => expect not reachable.has(question)
-    }
-  }
+  model.expect_agreement(season, question => find(season, question, start))
 }
 
 // The bears and the otters can't both stay behind us, and either would win the tiebreak.

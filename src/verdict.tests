@@ -1,7 +1,7 @@
 import random
 import ./call_line
 import ./finding { Finding }
-import ./fixtures
+import ./fixtures { after_finding, after_score }
 import ./model
 
 fn lines(board: Board) -> List<Text> {
@@ -12,7 +12,7 @@ fn lines(board: Board) -> List<Text> {
 }
 
 test "a team that can qualify is given a result for each game that's left" {
-  board = Board(fixtures.town()).after_final(1, :home) else panic("the score is new")
+  board = after_score(Board(fixtures.town()), 1, :home)
   expect lines(board) == [
     "CALL bears clinched by=bounds through=g1:away,g3:away",
     "CALL otters alive through=g1:home,g3:away miss=g1:away,g3:away",
@@ -38,15 +38,14 @@ test "teams that finish level inside the playoff spots have both clinched" {
 }
 
 test "a team that the bounds can't settle waits for a search" {
-  season = fixtures.season_of("spots=1 win=2", "TEAM a 10\nTEAM b 10\nTEAM c 11\nGAME g1 a b")
-  expect lines(Board(season))[2] == "CALL c searching"
+  expect lines(Board(fixtures.rivals_meet()))[2] == "CALL c searching"
 }
 
 // Answers each question that a verdict is waiting for.
 fn settled(take board: Board, find: fn(Season, Question) -> Finding) -> Board {
   for team in 0..board.season.league.teams.size {
     while next_question(board, team) is some(question) {
-      board = board.after_search(find(board.season, question)) else panic("the question was open")
+      board = after_finding(board, find(board.season, question))
     }
   }
 
@@ -92,7 +91,7 @@ test "all season long, every team gets the verdict that playing out every ending
     expect_right_verdicts(board)
     if not board.season.finals.has(none) { return }
     (game, outcome) = fixtures.next_score(board.season, edit rng)
-    board = board.after_final(game, outcome) else panic("the score is new")
+    board = after_score(board, game, outcome)
   }
 }
 
@@ -117,7 +116,7 @@ test "as scores come and go in any order, verdicts are right, and a team that's 
       board = undone
     } else if left > 0 {
       (game, outcome) = fixtures.next_score(board.season, edit rng)
-      board = board.after_final(game, outcome) else panic("the score is new")
+      board = after_score(board, game, outcome)
     }
 
     board = settled(board, Finding.by_search)
