@@ -16,6 +16,10 @@ import ./fixtures
 import ./model
 import ./points { Outcome }
 import ./questions { Question }
+import ./scenes/client {
+  ask_all, final_word, goals, is_closed, receive, refusal_of, replace_league, reply_before_hang_up,
+  send, send_as_new_official, sign_in, standings, token, version_of, with_version,
+}
 import ./scoreboard { Scoreboard }
 import ./season { Season }
 import ./sheet
@@ -23,60 +27,48 @@ import ./verdict
 
 with scenarios
 
-const token = "a-token-for-the-tests"
+const usual_search_time = "500ms"
+
+fn settings_with(search_time: Str) -> List<Text> {
+  ["--listen", "127.0.0.1:8090", "--search-time", search_time, "TOKENS=ann:{token}"]
+}
 
 // Starts the server, and signs in the connection named "official".
-fn with_server(search_time: Str = "500ms", scenario: fn()) {
-  scenarios.run(
-    main,
-    settings: ["--listen", "127.0.0.1:8090", "--search-time", search_time, "TOKENS=ann:{token}"],
-    () => {
-      sign_in("official")
-      scenario()
-    },
-  )
+pub fn with_server(search_time: Str = usual_search_time, scenario: fn()) {
+  scenarios.run(main, settings: settings_with(search_time), () => {
+    sign_in("official")
+    scenario()
+  })
 }
 
-fn sign_in(connection: Str) { expect send(connection, "AUTH {token}") == "OK" }
-
-// Sends a request on the named connection, which stays open. Returns what arrives in reply.
-fn send(connection: Str, request: Str) -> Text {
-  write_bytes(connection, "{request}\n", 10s).bytes().utf8_lossy().trim_end()
-}
-
-// Returns what has been pushed to the named connection, or is pushed within a second.
-fn receive(connection: Str) -> Text {
-  write_bytes(connection, "", 1s).bytes().utf8_lossy().trim_end()
-}
-
-fn with_town(scenario: fn()) {
+pub fn with_town(scenario: fn()) {
   with_server(() => {
     expect send("official", town) == "OK"
     scenario()
   })
 }
 
-// Reads the number that ends a sheet's first line.
-fn version_of(shown: Str) -> Int {
-  shown.cut('\n').0.cut_text(" version=").1?.parse_digits(10) else panic("the sheet has no version")
+// Starts a server that can hold only this many connections, and gives it the town's league.
+pub fn with_small_server(capacity: Int, scenario: fn()) {
+  scenarios.run(
+    () => {
+      run(listener.Options { ..talk.options, max_connections: capacity })
+      0
+    },
+    settings: settings_with(usual_search_time),
+    () => {
+      send_as_new_official(town)
+      scenario()
+    },
+  )
 }
 
-fn with_version(text: Str, version: Int) -> Text {
-  (heading, rest) = text.cut('\n')
-  "{heading} version={version}\n{rest else panic("the sheet has no END")}"
-}
-
-// Has a sheet accepted in place of the league, by putting SHOW's version on it.
-fn replace_league(connection: Str, text: Str) {
-  expect send(connection, with_version(text, version_of(send(connection, "SHOW")))) == "OK"
-}
-
-// Sends a sheet as another official, who's then hung up on. Returns the reply.
-fn refusal_of(text: Str) -> Text {
-  sign_in("refused")
-  reply = write_bytes("refused", "{text}\n", 10s)
-  expect reply.is_closed()
-  reply.bytes().utf8_lossy().trim_end()
+// Starts the server again, on this folder's data.
+pub fn restart_on(folder: Str) {
+  power_loss()
+  start(["--listen", "127.0.0.1:8090", "--data", folder])
+  close("official")
+  sign_in("official")
 }
 
 test "a sheet gets one reply, and a bad one ends only its own connection" {
@@ -88,27 +80,21 @@ test "a sheet gets one reply, and a bad one ends only its own connection" {
 
 test "a line that isn't a command closes the connection" {
   with_server(() => {
-    reply = write_bytes("stranger", "HELLO\n{town}\n", 1s)
-    expect reply.bytes() == "ERR unknown_command\n"
-    expect reply.is_closed()
+    expect reply_before_hang_up("stranger", "HELLO\n{town}\n") == "ERR unknown_command"
   })
 }
 
 test "a line or a sheet that goes on too long closes the connection" {
   with_server(() => {
     request = each("A".repeat(300), "LEAGUE spots=1 win=2\n" + "TEAM a 0\n".repeat(5_000))
-    reply = write_bytes("official", request, 1s)
-    expect reply.bytes() == "ERR too_long\n"
-    expect reply.is_closed()
+    expect reply_before_hang_up("official", request) == "ERR too_long"
   })
 }
 
 test "only an official can change the league" {
   with_server(() => {
     request = each(town, "FINAL g1 3 2", "AUTH a-guess-at-the-token\n{town}")
-    reply = write_bytes("fan", "{request}\n", 1s)
-    expect reply.bytes() == "ERR denied\n"
-    expect reply.is_closed()
+    expect reply_before_hang_up("fan", "{request}\n") == "ERR denied"
   })
 }
 
@@ -282,8 +268,6 @@ test "an easy question is answered at once, and again after a restart" {
   })
 }
 
-const ask_all = "ASK bears\nASK otters\nASK hawks\nASK wolves"
-
 test "a score is pushed only to the calls whose evidence it spoils" {
   with_town(() => {
     expect send("scoreboard", ask_all) == """
@@ -328,8 +312,6 @@ test "when the league is replaced, each call is answered afresh, or ends if its 
     expect receive("scoreboard") == "GONE bears"
   })
 }
-
-fn is_closed(connection: Str) -> Bool { write_bytes(connection, "", 1s).is_closed() }
 
 test "a connection is closed after five idle minutes, however its last call ended" {
   with_town(() => {
@@ -385,12 +367,6 @@ test "a shutdown doesn't wait for a scoreboard" {
     expect since.exit_codes() == [0]
     expect checkpoint().at - since.at < 1000
   })
-}
-
-// Opens a call, and returns the last thing that it's told once the searches are done.
-fn final_word(connection: Str, team: Str) -> Text {
-  told = send(connection, "ASK {team}") + "\n" + receive(connection)
-  told.trim_end().lines().last() else panic("the call got no answer")
 }
 
 test "a search settles what the bounds can't, and its answer outlasts a score and a restart" {
@@ -631,14 +607,6 @@ fn first_game(shown: Str) -> Text? {
   line.words().get(1)
 }
 
-// Starts the server again, on this folder's data.
-fn restart_on(folder: Str) {
-  power_loss()
-  start(["--listen", "127.0.0.1:8090", "--data", folder])
-  close("official")
-  sign_in("official")
-}
-
 test "a sheet is accepted just if SHOW gave its version, and nothing has changed since" (
   steps: Steps,
 ) {
@@ -703,9 +671,7 @@ test "a score that's sent behind a refused sheet doesn't go to the old league" {
     before = send("fan", "SHOW")
     mistyped = with_version(town.replace("g1 otters hawks", "g1 bears wolfs"), version_of(before))
     (text, refusal) = each((mistyped, "ERR unknown_team line=6"), (town, "ERR stale"))
-    reply = write_bytes("official", "{text}\nFINAL g1 3 2\n", 10s)
-    expect reply.bytes().utf8_lossy() == "{refusal}\n"
-    expect reply.is_closed()
+    expect reply_before_hang_up("official", "{text}\nFINAL g1 3 2\n") == refusal
     expect send("fan", "SHOW") == before and before.contains("TEAM otters 20\n")
   })
 }
@@ -747,35 +713,14 @@ test "whatever is wrong with a sheet, nothing behind it is carried out, and othe
     })
 
     spoiled = good.replace(mistake.right, mistake.wrong)
-    reply = write_bytes("official", "{spoiled}\n{behind.join("")}", 10s)
-    expect reply.bytes().utf8_lossy() == "ERR {mistake.refusal}\n" and reply.is_closed()
+    expect reply_before_hang_up("official", "{spoiled}\n{behind.join("")}")
+      == "ERR {mistake.refusal}"
     expect send("other", "SHOW\nFINAL g1 3 2") == "{before}\nOK"
     expect receive("scoreboard") == "CALL hawks eliminated by=bounds"
   })
 }
 
 // ## Room for officials
-
-// Starts a server that can hold only this many connections, and gives it the town's league.
-fn with_small_server(capacity: Int, scenario: fn()) {
-  scenarios.run(
-    () => {
-      run(listener.Options { ..talk.options, max_connections: capacity })
-      0
-    },
-    settings: ["--listen", "127.0.0.1:8090", "--search-time", "500ms", "TOKENS=ann:{token}"],
-    () => {
-      send_as_new_official(town)
-      scenario()
-    },
-  )
-}
-
-// Connects, signs in, has the request accepted, and leaves.
-fn send_as_new_official(request: Str) {
-  expect send("official", "AUTH {token}\n{request}") == "OK\nOK"
-  close("official")
-}
 
 test "when several scoreboards ask for the last place at once, only one gets it" {
   with_small_server(8, () => {
@@ -1100,11 +1045,6 @@ test "however a crowded table is shuffled, only a call closer than one in 100 is
 
 // ## Taking a score back
 
-// What SHOW gives after its first line.
-fn standings(connection: Str) -> Text {
-  send(connection, "SHOW").cut('\n').1 else panic("there's no sheet")
-}
-
 test "a score that's taken back leaves its game to be played, in its old place, with any score" {
   with_town(() => {
     expect send("official", "FINAL g2 3 2 OT\nUNDO g2 3 2 OT") == "OK\nOK"
@@ -1150,8 +1090,7 @@ test "a rejected UNDO is told why as a FINAL would be, and changes nothing" {
       expect send("official", request) == "ERR {reason}"
     }
 
-    reply = write_bytes("fan", "UNDO g2 3 2 OT\n", 1s)
-    expect reply.bytes() == "ERR denied\n" and reply.is_closed()
+    expect reply_before_hang_up("fan", "UNDO g2 3 2 OT\n") == "ERR denied"
     expect send("official", "SHOW") == before and before.contains("TEAM bears 32\n")
   })
 }
@@ -1288,8 +1227,7 @@ test "when the disk is full, an UNDO gets down and the score stays" {
     start([])
 
     sign_in("later")
-    reply = write_bytes("later", "UNDO g1 3 2\n", 10s)
-    expect reply.bytes() == "ERR down\n" and reply.is_closed()
+    expect reply_before_hang_up("later", "UNDO g1 3 2\n") == "ERR down"
     expect standings("fan").contains("TEAM otters 22\n")
   })
 }
@@ -1414,8 +1352,7 @@ test "a stray Enter leaves a scoreboard's calls open" {
     expect send("official", "FINAL g2 3 2 OT\nFINAL g3 1 4") == "OK\nOK"
     expect receive("scoreboard") == "CALL hawks tiebreak by=bounds level=g1:away"
 
-    reply = write_bytes("scoreboard", "HELLO\n", 1s)
-    expect reply.bytes() == "ERR unknown_command\n" and reply.is_closed()
+    expect reply_before_hang_up("scoreboard", "HELLO\n") == "ERR unknown_command"
   })
 }
 
@@ -1489,14 +1426,6 @@ test "blank lines count for a sheet's length" {
 
 type Event = score | repeated_score | contradicted_score | undo | power_cut
 type Events = List<Event> where it.size <= 6
-
-table goals(outcome: Outcome) -> Str {
-  :home    => "10 9"
-  :away    => "0 3"
-  :home_ot => "2 1 OT"
-  :away_ot => "4 5 OT"
-  :tie     => "2 2"
-}
 
 fn open_every_call(season: Season) -> Scoreboard {
   asks = season.league.teams.map(team => "ASK {team.name}").join("\n")
