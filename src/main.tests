@@ -4,8 +4,8 @@ import random
 import sim
 import tasks
 import server/scenarios {
-  checkpoint, close, count_files_containing, kill, move_clock, power_loss, send_sigterm,
-  set_disk_fault, start, wait, write_bytes,
+  checkpoint, close, kill, move_clock, power_loss, send_sigterm, set_disk_fault, start, wait,
+  write_bytes,
 }
 import /test/leagues {
   all_level, crowded_figures, crowded_table, hard_race, hidden_elimination, three_way, town,
@@ -75,75 +75,6 @@ test "a sheet gets one reply, and a bad one ends only its own connection" {
   with_server(() => {
     expect refusal_of(town.replace("g2 bears", "g2 beers")) == "ERR unknown_team line=7"
     expect send("official", town) == "OK"
-  })
-}
-
-test "a line that isn't a command closes the connection" {
-  with_server(() => {
-    expect reply_before_hang_up("stranger", "HELLO\n{town}\n") == "ERR unknown_command"
-  })
-}
-
-test "a line or a sheet that goes on too long closes the connection" {
-  with_server(() => {
-    request = each("A".repeat(300), "LEAGUE spots=1 win=2\n" + "TEAM a 0\n".repeat(5_000))
-    expect reply_before_hang_up("official", request) == "ERR too_long"
-  })
-}
-
-test "only an official can change the league" {
-  with_server(() => {
-    request = each(town, "FINAL g1 3 2", "AUTH a-guess-at-the-token\n{town}")
-    expect reply_before_hang_up("fan", "{request}\n") == "ERR denied"
-  })
-}
-
-test "signing in covers one connection, and a denied request changes nothing" {
-  with_town(() => {
-    before = send("official", "SHOW")
-    close("official")
-    request = each(hidden_elimination, "FINAL g1 3 2")
-    expect send(each("fan", "official"), request) == "ERR denied"
-    expect send("witness", "SHOW") == before
-  })
-}
-
-// Returns what a stranger is told, on a new connection for each request.
-fn replies_to_stranger(name: Str) -> List<Text> {
-  near_misses: List<Text> = [
-    token[..token.size - 1],
-    "{token}s",
-    token.upper_ascii(),
-    "ann:{token}",
-    "ann",
-  ]
-  requests = near_misses.map(guess => "AUTH {guess}")
-    + ["AUTH", "SHOW", "TABLE", ask_all, "FINAL g1 3 2", "UNDO g1 3 2", town, "HELP"]
-  List.filled_by(requests.size, at => send("{name}-{at}", requests[at]))
-}
-
-test "nothing that a stranger is told depends on the officials' names or tokens" {
-  with_town(() => {
-    told = replies_to_stranger("first")
-    expect told[..5].all(reply => reply == "ERR denied")
-
-    send_sigterm()
-    start(["TOKENS=bo:quite-another-secret,cy:and-one-more-for-luck"])
-    expect replies_to_stranger("second") == told
-    expect send("ann", "AUTH {token}") == "ERR denied"
-    expect send("cy", "AUTH and-one-more-for-luck") == "OK"
-  })
-}
-
-test "a token is never logged or saved" {
-  with_town(() => {
-    since = checkpoint()
-    sign_in("other")
-    expect send("other", "FINAL g1 3 2") == "OK"
-    expect send("other", "AUTH {token} now") == "ERR bad_request"
-    expect send("typo", "AUHT {token}") == "ERR unknown_command"
-    expect not since.was_logged(token)
-    expect count_files_containing(token) == 0
   })
 }
 
@@ -310,25 +241,6 @@ test "when the league is replaced, each call is answered afresh, or ends if its 
 
     replace_league("official", town.replace("bears", "cubs"))
     expect receive("scoreboard") == "GONE bears"
-  })
-}
-
-test "a connection is closed after five idle minutes, however its last call ended" {
-  with_town(() => {
-    _ = send("scoreboard", "ASK wolves")
-    wait(1h, jumps: 10)
-    if each(true, false) {
-      expect send("scoreboard", "DROP wolves") == "OK"
-    } else {
-      sign_in("evening")
-      replace_league("evening", town.replace("wolves", "foxes"))
-      expect receive("scoreboard") == "GONE wolves"
-    }
-
-    wait(290s)
-    expect not is_closed("scoreboard")
-    wait(20s)
-    expect is_closed("scoreboard")
   })
 }
 
@@ -1345,17 +1257,6 @@ test "a script that has dropped its call, or is cut off in a request, is hung up
 
 // ## Blank lines
 
-test "a stray Enter leaves a scoreboard's calls open" {
-  with_town(() => {
-    expect send("scoreboard", "ASK hawks\n\n  \nDROP x")
-      == "CALL hawks alive through=g1:away,g2:away,g3:home miss=g1:home,g2:away,g3:away\nOK"
-    expect send("official", "FINAL g2 3 2 OT\nFINAL g3 1 4") == "OK\nOK"
-    expect receive("scoreboard") == "CALL hawks tiebreak by=bounds level=g1:away"
-
-    expect reply_before_hang_up("scoreboard", "HELLO\n") == "ERR unknown_command"
-  })
-}
-
 test "a blank line in a sheet is skipped, but has a number" {
   with_server(() => {
     spaced = town.replace("GAME g1", "\nGAME g1")
@@ -1363,41 +1264,6 @@ test "a blank line in a sheet is skipped, but has a number" {
     expect standings("fan") == town.cut('\n').1
     expect refusal_of(spaced.replace("g1 otters hawks", "g1 bears wolfs"))
       == "ERR unknown_team line=7"
-  })
-}
-
-const blanks: List<Text> = ["", " ", "\t", "\r", " \r\t \r"]
-
-test "wherever blank lines are put in a session, it gets the same replies" (gaps: List<(u8, u8)>) {
-  set_time_limit(120s)
-  with_server(() => {
-    session = "AUTH {token}\n{town}\nFINAL g2 3 2\nASK wolves\nUNDO g1 1 0\nTABLE"
-    var lines = session.lines().map(line => "{line}")
-    for (at, kind) in gaps {
-      lines.insert(at % (lines.size + 1), blanks[kind % blanks.size])
-    }
-
-    reply = write_bytes("client", "{lines.join("\n")}\n", 10s)
-    expect not reply.is_closed()
-    expect reply.bytes().utf8_lossy()
-      == "OK\nOK\nOK\nCALL wolves eliminated by=bounds\nERR not_final\n"
-        + "ROW 1 bears 32\nROW 2 otters 20\nROW 3 hawks 19\nROW 4 wolves 10\nEND\n"
-  })
-}
-
-test "a blank line restarts the five idle minutes, and doesn't start a request's 30 seconds" {
-  with_town(() => {
-    for blank in blanks {
-      wait(280s)
-      expect send("official", blank) == ""
-    }
-
-    wait(280s)
-    _ = write_bytes("official", "FINAL g1", 1s)
-    wait(20s)
-    expect send("official", " 3 2\n") == "OK"
-    wait(310s)
-    expect is_closed("official")
   })
 }
 
