@@ -11,8 +11,8 @@ import /src/scoreboard { Scoreboard }
 import /src/season { Season }
 import /src/sheet
 import /src/verdict
-import /test/leagues { hard_race }
-import ./client { goals, replace_league, send, sign_in, standings, token }
+import /test/leagues { crowded_figures, crowded_table, hard_race, town }
+import ./client { goals, replace_league, send, sign_in, standings, token, version_of, with_version }
 
 with scenarios
 
@@ -112,6 +112,18 @@ test "scripts that are waiting hold their places, until undecided ends the wait"
     }
 
     expect send("later", "ASK t0").starts_with("CALL t0 alive ")
+  })
+}
+
+test "a script that's waiting is told when its team has gone, and is then hung up on" {
+  // Any team may have two searches that run out of time.
+  sim.allow_panics(4 * crowded_figures.size)
+  with_server(() => {
+    shown = send("official", "{crowded_table(crowded_figures)}\nSHOW").trim_prefix("OK\n")
+    script = pipe("ASK t10\n")
+    wait(20ms)
+    expect send("official", with_version(town, version_of(shown))) == "OK"
+    expect lines_until_hang_up(script, 50ms) == ["CALL t10 searching", "GONE t10"]
   })
 }
 

@@ -103,6 +103,19 @@ test "a call stays open for as long as it takes, or until it's dropped" {
   })
 }
 
+test "asking twice opens one call, which is told once and closed by one DROP" {
+  with_town(() => {
+    told = send("scoreboard", "ASK hawks")
+    expect told.starts_with("CALL hawks alive ") and send("scoreboard", "ASK hawks") == told
+    expect send("official", "FINAL g1 3 2") == "OK"
+    expect receive("scoreboard") == "CALL hawks eliminated by=bounds"
+
+    expect send("scoreboard", "DROP hawks") == "OK"
+    expect send("official", "UNDO g1 3 2") == "OK"
+    expect receive("scoreboard") == ""
+  })
+}
+
 test "a call that's opened as a score comes in doesn't miss it" {
   with_town(() => {
     (first, _) = simulate(only: [], () => {

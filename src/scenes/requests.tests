@@ -6,6 +6,14 @@ import ./client { is_closed, receive, replace_league, reply_before_hang_up, send
 
 with scenarios
 
+test "a line may end in a carriage return and a line feed, but a reply's has just the line feed" {
+  with_server(() => {
+    session = "AUTH {token}\n{town}\nFINAL g2 3 2 OT\nASK wolves\n".replace("\n", "\r\n")
+    expect write_bytes("client", session, 10s).bytes()
+      == "OK\nOK\nOK\nCALL wolves eliminated by=bounds\n"
+  })
+}
+
 test "a line that isn't a command closes the connection" {
   with_server(() => {
     expect reply_before_hang_up("stranger", "HELLO\n{town}\n") == "ERR unknown_command"
@@ -16,6 +24,14 @@ test "a line or a sheet that goes on too long closes the connection" {
   with_server(() => {
     request = each("A".repeat(300), "LEAGUE spots=1 win=2\n" + "TEAM a 0\n".repeat(5_000))
     expect reply_before_hang_up("official", request) == "ERR too_long"
+  })
+}
+
+test "even an official is hung up on for a long blank line, a command in lower case or a wrong token" {
+  with_server(() => {
+    (request, reason) =
+      each((" ".repeat(300), "too_long"), ("show", "unknown_command"), ("AUTH wrong", "denied"))
+    expect reply_before_hang_up("official", "{request}\n") == "ERR {reason}"
   })
 }
 

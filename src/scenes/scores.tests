@@ -3,7 +3,7 @@ import tasks
 import server/scenarios { power_loss, start }
 import /src/main { with_server, with_town }
 import /test/leagues { town }
-import ./client { receive, send, sign_in, version_of }
+import ./client { receive, send, sign_in, standings, version_of }
 
 with scenarios
 
@@ -23,6 +23,16 @@ test "a final score moves the standings, and survives a power failure" {
       GAME g3 hawks wolves
       END
       """
+  })
+}
+
+test "every level score is the same tie, with or without OT" {
+  with_server(() => {
+    league = "LEAGUE spots=1 win=2 tie=1\nTEAM a 0\nTEAM b 0\nGAME g1 a b\nEND"
+    expect send("official", "{league}\nFINAL g1 2 2 OT\nFINAL g1 0 0") == "OK\nOK\nOK"
+    expect send("official", "TABLE") == "ROW 1 a 1\nROW 1 b 1\nEND"
+    expect send("official", "UNDO g1 5 5") == "OK"
+    expect standings("official") == "TEAM a 0\nTEAM b 0\nGAME g1 a b\nEND"
   })
 }
 

@@ -46,6 +46,24 @@ test "a mistake in a sheet's tiebreaks or records is told why, and where it is" 
   })
 }
 
+test "of several mistakes, a bad line is told first, then the spots, then points, then records" {
+  with_server(() => {
+    mistyped = town.replace("spots=2", "spots=5").replace("g2 bears", "g2 beers")
+    expect refusal_of(mistyped) == "ERR unknown_team line=7"
+
+    at_limits = """
+      LEAGUE spots=1 win=2 tiebreak=wins
+      TEAM a 0 1000000 0
+      TEAM b 1000000
+      GAME g1 a b
+      END
+      """
+    expect refusal_of(at_limits.replace("spots=1", "spots=3")) == "ERR bad_spots line=1"
+    expect refusal_of(at_limits) == "ERR bad_points line=3"
+    expect refusal_of(at_limits.replace("TEAM b 1000000", "TEAM b 0")) == "ERR bad_points line=2"
+  })
+}
+
 test "a blank line in a sheet is skipped, but has a number" {
   with_server(() => {
     spaced = town.replace("GAME g1", "\nGAME g1")

@@ -3,7 +3,9 @@ import tasks
 import server/scenarios { kill, start }
 import /src/main { with_server }
 import /test/leagues { all_level, three_way, town, town_with_records }
-import ./client { final_word, receive, replace_league, send, sign_in, version_of, with_version }
+import ./client {
+  final_word, receive, replace_league, send, sign_in, standings, version_of, with_version,
+}
 
 with scenarios
 
@@ -41,6 +43,20 @@ test "each game counts once in every record, through a resend, a crash and a she
     expect again == shown.replace("={version_of(shown)}", "={version_of(again)}")
     expect send("later", "FINAL g1 1 2") == "OK"
     expect send("fan", "TABLE").lines()[2] == "ROW 3 otters 21 by=head_to_head"
+  })
+}
+
+test "a tiebreak that's added in mid-season has only the records that its sheet gives" {
+  with_server(() => {
+    league = "LEAGUE spots=1 win=2\nTEAM a 0\nTEAM b 2\nGAME g1 a b\nEND"
+    expect send("official", "{league}\nFINAL g1 3 2") == "OK\nOK"
+    with_tiebreak = send("official", "SHOW").replace(" version=", " tiebreak=head_to_head version=")
+    expect send("official", with_tiebreak) == "OK"
+    expect standings("official") == "TEAM a 2 0 0\nTEAM b 2 0 0\nEND"
+    expect send("scoreboard", "ASK a") == "CALL a tiebreak by=bounds level="
+
+    expect send("official", send("official", "SHOW").replace("END", "MET a b 2 0\nEND")) == "OK"
+    expect receive("scoreboard") == "CALL a clinched by=bounds through="
   })
 }
 
