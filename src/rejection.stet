@@ -1,4 +1,5 @@
-// Why a request was rejected. The client gets "ERR" and the case's name.
+// Why a request was rejected. A case's name is its word in the protocol, and failure.stet has the
+// reply.
 pub type Rejection =
   | unknown_command
   | bad_request  // The words don't have the command's form.
@@ -19,11 +20,4 @@ pub type Rejection =
   | already_final  // The game has a different outcome already.
   | not_final      // The game has no score to take back.
   | other_score    // The game's score isn't the one that was to be taken back.
-  | stale          // The sheet doesn't have the current version.
   | full           // As many connections have open calls as may.
-
-// Whether the server hangs up after this. The client may be speaking another protocol, or guessing
-// tokens, so its later lines mustn't run as commands. Or it's using room that's kept for officials.
-pub fn Rejection.ends_connection(self) -> Bool {
-  self is :unknown_command | :denied | :try_later | :full
-}

@@ -24,6 +24,9 @@ pub data BadLine { number: Int, reason: Rejection }
 // since a number that's too large for an Int is still a version, though never the current one.
 pub data Sheet { league: League, version: Text? = none }
 
+// The sheet doesn't have the current version.
+pub data Stale {}
+
 type Setting = spots | win | loss | ot_win | ot_loss | tie | tiebreak | version
 
 pub fn parse(heading: Str, lines: [Text]) -> Sheet fails BadLine {

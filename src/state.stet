@@ -6,7 +6,7 @@ import ./finding { Finding }
 import ./points { Outcome }
 import ./rejection { Rejection }
 import ./season { Season }
-import ./sheet { Sheet }
+import ./sheet { Sheet, Stale }
 
 // A server holds one league, so a table has at most one row, with this key.
 const only_row = 0
@@ -103,7 +103,7 @@ pub fn State.restore_board(edit self) {
 }
 
 // Replaces the league, if there was one.
-pub fn State.set_league(edit self, sheet: Sheet, time: Moment) fails Rejection {
+pub fn State.set_league(edit self, sheet: Sheet, time: Moment) fails Stale {
   proved require sheet.league.has_distinct_names()
 
   // **Replacing.** A sheet is accepted just if it has the current version, or there's no league.
@@ -121,7 +121,7 @@ pub fn State.set_league(edit self, sheet: Sheet, time: Moment) fails Rejection {
     @shown() is some(now) and now.edition > (old @shown()?.edition else 0)
   }
 
-  if @is_stale(sheet) { fail Rejection.stale }
+  if @is_stale(sheet) { fail Stale {} }
   season = Season(sheet.league)
   @save(season, time)
   @publish(Board(season), @edition() + 1)

@@ -14,7 +14,7 @@ fn sample() -> State {
   state
 }
 
-fn is_allowed(change: fn(edit State) fails Rejection) -> Bool {
+fn is_allowed(change: fn(edit State) fails Rejection | Stale) -> Bool {
   before = sample()
   var after = copy before, tx = saved_state.fake_tx("", Moment.epoch())
   change(edit after)
@@ -86,7 +86,7 @@ test "the version goes up even if the clock stands still or is set back" {
 test "a version is compared as a number, however many digits it has" {
   var state = sample()
   huge = town_sheet("9".repeat(40))
-  expect state.set_league(huge, noon) fails :stale
+  expect state.set_league(huge, noon) fails Stale {}
   expect state.set_league(town_sheet("{"0".repeat(40)}{state.version}"), noon) succeeds
 
   var fresh = State {}
@@ -97,7 +97,7 @@ test "a league that was saved without a version is at 0, and still refuses any o
   var state = State {}
   state.seasons.put(only_row, fixtures.town())
   state.restore_board()
-  expect state.set_league(town_sheet(), noon) fails :stale
-  expect state.set_league(town_sheet("1"), noon) fails :stale
+  expect state.set_league(town_sheet(), noon) fails Stale {}
+  expect state.set_league(town_sheet("1"), noon) fails Stale {}
   expect state.set_league(town_sheet("0"), noon) succeeds
 }

@@ -5,10 +5,11 @@ import server/config
 import server/listener
 import server/saved_state
 import ./calls { Calls }
+import ./failure { Failure }
 import ./official { Official }
 import ./points { Outcome }
 import ./rejection { Rejection }
-import ./sheet { BadLine }
+import ./sheet { BadLine, Stale }
 import ./state { Snapshot, State, database }
 import ./table_rows
 
@@ -44,21 +45,20 @@ pub fn handle_connection(edit connection: listener.Connection, tokens: config.To
     line = session.next_request(edit connection)
     if sheet.is_blank(line) { continue }
     reply = session.respond(edit connection, line, tokens) catch e {
-      refusal: Text = match e {
-        Rejection(reason) if reason.ends_connection() =>
-          return connection.send("ERR {reason.name}\n")
-        Rejection(reason) => "ERR {reason.name}"
-        BadLine(bad) => "ERR {bad.reason.name} line={bad.number}"
-        listener.EndReason(reason) => fail reason
-        error.Error(failure) => {
-          Log.line("can't save a change: {failure}")
-          return connection.send("ERR down\n")
+      failure: Failure = match e {
+        Rejection(reason) => :rejected(reason)
+        BadLine(bad) => :bad_sheet(bad)
+        Stale(_) => :stale_sheet
+        error.Error(cause) => {
+          Log.line("can't save a change: {cause}")
+          :down
         }
+        listener.EndReason(reason) => fail reason  // The listener calls `send_goodbye`.
       }
 
-      // What's been sent behind a sheet was meant for its league, and not for the one in place.
-      if line.words().first() == "LEAGUE" { return connection.send("{refusal}\n") }
-      refusal
+      connection.send("{failure.reply()}\n")
+      if failure.ends_connection() { return }
+      continue
     }
 
     connection.send("{reply}\n")
@@ -175,7 +175,7 @@ fn Session.respond(
   // No other request takes a score back.
   claim before Official.undo_final(_, _, _) { request.first() == "UNDO" }
 
-  claim if fails Rejection(_) or fails BadLine(_) {
+  claim if fails Rejection(_) or fails BadLine(_) or fails Stale(_) {
     not Official.set_league returned _
       and not Official.record_final returned _
       and not Official.undo_final returned _
@@ -194,40 +194,58 @@ fn Session.respond(
   }
 
   words = line.words().list()
-  match words {
-    ["AUTH", token] => {
-      @official = Official.sign_in(connection.socket, token, tokens)
+  command = words.first() else fail Rejection.unknown_command
+  arguments = words[1..]
+  match command {
+    "AUTH" => {
+      @official = Official.sign_in(connection.socket, only_argument(arguments), tokens)
       "OK"
     }
-    ["LEAGUE", ..] => {
+    "LEAGUE" => {
       official = @signed_in()
       official.set_league(sheet.parse(line, read_until_end(edit connection, sheet.max_lines(line))))
       "OK"
     }
-    ["FINAL", game, ..] => {
+    "FINAL" => {
+      game = arguments.first() else fail Rejection.bad_request
       official = @signed_in()
-      official.record_final(game, parse_score(words[2..]))
+      official.record_final(game, parse_score(arguments[1..]))
       "OK"
     }
-    ["UNDO", game, ..] => {
+    "UNDO" => {
+      game = arguments.first() else fail Rejection.bad_request
       official = @signed_in()
-      official.undo_final(game, parse_score(words[2..]))
+      official.undo_final(game, parse_score(arguments[1..]))
       "OK"
     }
-    ["SHOW"] => {
+    "SHOW" => {
+      check_no_arguments(arguments)
       standings = database.state()
       sheet.write(standings.snapshot().board.season, standings.version)
     }
-    ["TABLE"] => table_rows.write(database.state().snapshot().board.season)
-    ["ASK", team] => @calls.open(database.state().snapshot(), team)
-    ["DROP", team] => {
-      @calls.close(team)
+    "TABLE" => {
+      check_no_arguments(arguments)
+      table_rows.write(database.state().snapshot().board.season)
+    }
+    "ASK" => {
+      team = only_argument(arguments)
+      @calls.open(database.state().snapshot(), team)
+    }
+    "DROP" => {
+      @calls.close(only_argument(arguments))
       "OK"
     }
-    ["AUTH" | "FINAL" | "UNDO" | "SHOW" | "TABLE" | "ASK" | "DROP", ..] =>
-      fail Rejection.bad_request
     else => fail Rejection.unknown_command
   }
+}
+
+fn only_argument(arguments: [Str]) -> Str {
+  [argument] = arguments else fail Rejection.bad_request
+  argument
+}
+
+fn check_no_arguments(arguments: [Str]) {
+  if not arguments.is_empty() { fail Rejection.bad_request }
 }
 
 fn Session.signed_in(self) -> Official { @official else fail Rejection.denied }
@@ -269,9 +287,5 @@ fn read_until_end(edit connection: listener.Connection, max_lines: Int) -> List<
 }
 
 pub fn send_goodbye(socket: net.Conn, reason: listener.EndReason) {
-  match reason {
-    :full => _ = Net.write(socket, "ERR full\n")
-    :too_long => _ = Net.write(socket, "ERR too_long\n")
-    :draining | :idle | :stopped(_) | :closed | :aborted => {}
-  }
+  if Failure.of_end(reason) is some(failure) { _ = Net.write(socket, "{failure.reply()}\n") }
 }
