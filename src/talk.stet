@@ -74,42 +74,60 @@ fn Session.next_request(edit self, edit connection: listener.Connection) -> Text
   }
 
   while not @calls.is_empty() {
-    connection.idle_timeout = forever  // A scoreboard may only listen.
     snapshot = database.state().latest() else panic("a call is only opened once there's a league")
     send_news(edit @calls, edit connection, snapshot)
     if @calls.is_empty() { break }  // The last of its teams has gone.
-    change = state.watch_after(snapshot.revision)
-    connection.mark_idle()
-    arrived = connection.read_line_or(
-      max_line_size,
-      change.key,
-      () => change.is_due(),
-    ) catch :closed {
-      // A client that has sent its last request may still be listening for a search's answer.
-      if not sheet.is_blank(connection.buffered()) or not @calls.is_any_searching() {
-        fail listener.EndReason.closed
-      }
 
-      wait_without_input(edit connection, change)
+    change = state.watch_after(snapshot.revision)
+    arrived = read_unless_changed(edit connection, change) catch :closed {
+      wait_while_half_closed(edit connection, @calls, change)
       continue
     }
 
-    if arrived is some(line) { return line.utf8_lossy() }
+    if arrived is some(line) { return line }
   }
 
+  read_unless_idle(edit connection)
+}
+
+// Reads a request on a connection that has no open calls.
+fn read_unless_idle(edit connection: listener.Connection) -> Text {
   connection.idle_timeout = idle_timeout
   connection.mark_idle()  // A shutdown doesn't wait for a connection that is between requests.
   connection.read_line(max_line_size).utf8_lossy()
 }
 
-// A shutdown only interrupts a wait for input, so this one has to look out for it.
-fn wait_without_input(edit connection: listener.Connection, change: saved_state.Watch) {
+// Reads a request on a connection that has open calls. Returns none if the board changes first.
+fn read_unless_changed(edit connection: listener.Connection, change: saved_state.Watch) -> Text? {
+  connection.idle_timeout = forever  // A scoreboard may only listen.
+  connection.mark_idle()
+  line = try connection.read_line_or(max_line_size, change.key, () => change.is_due())
+  line.utf8_lossy()
+}
+
+// A client that has closed its sending side between requests may still be listening for a search's
+// answer. This waits for the board to change if so, and otherwise ends the connection.
+fn wait_while_half_closed(
+  edit connection: listener.Connection,
+  calls: Calls,
+  change: saved_state.Watch,
+) {
+  if has_cut_off_request(connection) or not calls.is_any_searching() {
+    fail listener.EndReason.closed
+  }
+
+  // A shutdown only interrupts a wait for input, so this one has to look out for it.
   connection.flush()
   while not listener.is_draining() {
     if connection.wait_for(change.key, 100ms, () => change.is_due()) is :condition_met { return }
   }
 
   fail listener.EndReason.draining
+}
+
+// A last line that never got its line feed stays in the buffer. If it's blank, it wasn't a request.
+fn has_cut_off_request(connection: listener.Connection) -> Bool {
+  not sheet.is_blank(connection.buffered())
 }
 
 fn send_news(edit calls: Calls, edit connection: listener.Connection, snapshot: Snapshot) {
