@@ -1,16 +1,16 @@
 // Measures how often a team is left undecided, for README.md. It plays simulated seasons a score at
-// a time, and runs the searches that the server would after each, with the same limit.
+// a time, and after each it runs the server's stages, each with the default time limit. The server
+// takes its sample beside the searches, but here it comes after them.
 //
 //     stet build slow/seasons.stet -o tmp/seasons && tmp/seasons
-import cores
 import random
-import tasks
 import /src/board { Board }
 import /src/finding { Finding }
 import /src/points { Outcome }
 import /src/questions { Question }
 import /src/season { Season }
 import /src/sheet
+import /src/stage { Stage, Trial }
 import /src/verdict
 
 const search_time = 5s
@@ -68,23 +68,27 @@ fn play(season: Season, at: Size, strengths: [F64], edit rng: random.Rng) -> Out
   points.outcome_of(Int(home_wins), Int(not home_wins), is_overtime)
 }
 
-fn search_within_limit(season: Season, question: Question) -> Finding {
-  found = tasks.isolated(
-    limits: tasks.Limits { cpu: :total(search_time) },
-    () => cores.compute(() => Finding.by_search(season, question)),
-  ) catch stop {
-    if stop.reason is not :cpu { panic("a search was stopped before its time was up") }
-    none
+fn run_stage(next: Stage, season: Season, question: Question) -> Trial {
+  trial = stage.run(next, season, question, search_time)
+  if trial is :canceled or (trial is :stopped(reason) and reason is not :cpu) {
+    panic("a search was stopped before its time was up")
   }
 
-  found else Finding.by_sample(season, question) else Finding.undecided(season, question)
+  trial
+}
+
+fn try_each_stage(season: Season, question: Question) -> Finding {
+  var trial = run_stage(:points, season, question)
+  if trial is :needs_tiebreaks(hopeful) { trial = run_stage(:tiebreaks(hopeful), season, question) }
+  if trial is not :answered(_) { trial = run_stage(:sample, season, question) }
+  if trial is :answered(finding) { finding } else { Finding.undecided(season, question) }
 }
 
 fn settle(edit board: Board, edit tally: Tally) {
   for team in 0..board.season.league.teams.size {
     while verdict.next_question(board, team) is some(question) {
       start = Clock.monotonic()
-      finding = search_within_limit(board.season, question)
+      finding = try_each_stage(board.season, question)
       tally.searches += 1
       if Clock.monotonic() - start > 100ms { tally.slow_searches += 1 }
       next = board.after_search(finding) else panic("the question was open")

@@ -1,6 +1,7 @@
 import random
 import ./fixtures { after_finding, after_score }
 import ./model
+import ./stage { full_search }
 
 const otters_through = Question { team: 1, goal: :through }
 
@@ -47,7 +48,7 @@ const hawks_level = Question { team: 0, goal: :level }
 
 test "a no from a search outlasts later scores, even those that came in as it ran" {
   board = Board(fixtures.hidden_elimination())
-  finding = Finding.by_search(board.season, hawks_level)
+  finding = full_search(board.season, hawks_level)
   no = Answer.no(:search, rests_on: [none, none])
   expect after_score(after_finding(board, finding), 1, :home).answer(hawks_level) == no
   expect after_finding(after_score(board, 1, :home), finding).answer(hawks_level) == no
@@ -65,12 +66,12 @@ test "a finding is ignored if its question has been settled, or it's for another
   board = Board(fixtures.hidden_elimination())
   expect after_score(board, 0, :home).after_search(Finding.undecided(board.season, hawks_level))
     is none
-  expect board.after_search(Finding.by_search(fixtures.town(), hawks_level)) is none
+  expect board.after_search(full_search(fixtures.town(), hawks_level)) is none
 }
 
 test "a finding changes its own question's answer, and no other" {
   board = Board(fixtures.hidden_elimination())
-  next = after_finding(board, Finding.by_search(board.season, hawks_level))
+  next = after_finding(board, full_search(board.season, hawks_level))
   for question in model.all_questions(board.season) {
     expect (next.answer(question) != board.answer(question)) == (question == hawks_level)
   }
@@ -90,7 +91,7 @@ test "an example stays when a score is taken back, and a no that rested on the s
 
 test "a no from a search outlasts a slip that came after the search began" {
   board = Board(fixtures.hidden_elimination())
-  finding = Finding.by_search(board.season, hawks_level)
+  finding = full_search(board.season, hawks_level)
   slipped = after_score(board, 1, :home)
   for undone in [
     after_score(after_finding(board, finding), 1, :home).after_undo(1, :home),
@@ -103,7 +104,7 @@ test "a no from a search outlasts a slip that came after the search began" {
 
 test "a no from a search that counted on a score is dropped with it, even if it comes in later" {
   board = after_score(Board(fixtures.hidden_elimination()), 1, :home)
-  finding = Finding.by_search(board.season, hawks_level)
+  finding = full_search(board.season, hawks_level)
   expect after_finding(board, finding).after_undo(1, :home).answer(hawks_level) == :searching
   expect board.after_undo(1, :home).after_search(finding) is none
   expect after_score(board.after_undo(1, :home), 1, :away).after_search(finding) is none

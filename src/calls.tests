@@ -1,8 +1,8 @@
 import ./board { Board }
-import ./finding { Finding }
 import ./fixtures { after_finding, after_score }
 import ./places { Pool }
 import ./questions { Question }
+import ./stage { full_search }
 
 with Places = Pool(2)
 
@@ -23,7 +23,7 @@ test "a call that's waiting for a search hears nothing until the search ends" {
   scored = after_score(board, 1, :away)
   expect calls.news(snapshot_of(scored), "a") is none
 
-  finding = Finding.by_search(board.season, Question { team: 0, goal: :miss })
+  finding = full_search(board.season, Question { team: 0, goal: :miss })
   settled = after_finding(scored, finding)
   expect calls.news(snapshot_of(settled), "a") == "CALL a clinched by=search through=g1:home"
   expect calls.news(snapshot_of(settled), "a") is none

@@ -9,24 +9,6 @@ import ./questions { Question, Results, check_example, is_example, is_impossible
 import ./season { Season }
 import ./tiebreak_search
 
-// Returns results that reach the goal, or none if there aren't any.
-pub fn find_example(season: Season, question: Question) -> Results? {
-  require question.team < season.league.teams.size
-
-  // **The search.** An example is a real one, and if none is found then there is none.
-  claim if result is some(results) {
-    is_example(season, question, results)
-  } else {
-    is_impossible(season, question)
-  }
-
-  match try_points(season, question) {
-    :found(results) => results
-    :impossible => none
-    :open(hopeful) => checked(season, question, try tiebreak_search.find(season, question, hopeful))
-  }
-}
-
 // An open question comes with results that would do if the team's ties went its way.
 pub type Attempt = found(Results) | impossible | open(hopeful: Results)
 
@@ -45,6 +27,21 @@ pub fn try_points(season: Season, question: Question) -> Attempt {
   if question.goal is :level { return :open(hopeful) }
   results = solve(season, question, Puzzle.outright(season, question)) else return :open(hopeful)
   :found(checked(season, question, results))
+}
+
+// Takes up a question that points left open. Returns results that reach the goal, or none if there
+// aren't any.
+pub fn try_tiebreaks(season: Season, question: Question, hopeful: [Outcome]) -> Results? {
+  require question.team < season.league.teams.size
+
+  // **The search.** An example is a real one, and if none is found then there is none.
+  claim if result is some(results) {
+    is_example(season, question, results)
+  } else {
+    is_impossible(season, question)
+  }
+
+  checked(season, question, try tiebreak_search.find(season, question, hopeful))
 }
 
 fn checked(season: Season, question: Question, take results: Results) -> Results {

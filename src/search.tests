@@ -2,6 +2,11 @@ import random
 import ./bounds
 import ./fixtures
 import ./model
+import ./stage { full_search }
+
+fn find_example(season: Season, question: Question) -> Results? {
+  if full_search(season, question).answer is :yes(results) { results } else { none }
+}
 
 test "a team is out if its rivals can't all lose, because they play each other" {
   season = fixtures.rivals_meet()

@@ -1,5 +1,12 @@
 // Runs the searches in the background. Each team has a task of its own, and the work is done on
 // helper threads, so a hard question holds up neither the clients nor the other teams.
+//
+// A question is tried in these stages, and the first answer cancels the rest:
+// 1. It's searched on points alone.
+// 2. If that leaves it open, it takes its turn to be searched on tiebreaks. Meanwhile, each new
+//    score has it searched on points again.
+// 3. Beside those, once they've had a head start, it's tried on a sample of endings.
+// It's undecided if the searches and the sample have all ended without an answer.
 import cores
 import semaphore
 import tasks
@@ -8,6 +15,7 @@ import ./finding { Finding }
 import ./league { max_teams }
 import ./questions { Question }
 import ./season { Season }
+import ./stage { Trial }
 import ./state { Snapshot, database }
 import ./verdict
 
@@ -41,68 +49,57 @@ fn serve_team(team: Size, limit: Duration) {
   }
 }
 
-// Returns none if it's canceled. A question is only undecided once its search and its sample have
-// both failed to answer it.
-fn settle(limit: Duration, start: Snapshot, question: Question) -> Finding? {
-  (searched, sampled) = tasks.all(
-    () => stop_other_if_decided(search_in_full(limit, start, question)),
-    () => stop_other_if_decided(sample_later(limit, start.board.season, question)),
-  )
-  if is_decided(searched) { return searched }
-  if is_decided(sampled) { return sampled }
-  if tasks.is_canceled() { none } else { searched }
-}
-
-fn is_decided(found: Finding?) -> Bool {
-  found is some(finding) and finding.answer is not :undecided
-}
-
-fn stop_other_if_decided(take found: Finding?) -> Finding? {
-  if is_decided(found) { tasks.cancel_siblings() }
-  found
-}
-
-fn sample_later(limit: Duration, season: Season, question: Question) -> Finding? {
-  if tasks.sleep(min(head_start, limit)) is not :woke { return none }
-  semaphore.with_permit(
-    SampleTurns,
-    () => search_within(limit, season, question, :sample),
-  ) catch _ {
-    none
-  }
-}
-
 // Returns none if it's canceled.
-fn search_in_full(limit: Duration, start: Snapshot, question: Question) -> Finding? {
+fn settle(limit: Duration, start: Snapshot, question: Question) -> Finding? {
   season = start.board.season
-  if search_within(limit, season, question, :points) is some(finding) { return finding }
-
-  (by_tiebreaks, by_points) = tasks.race(
-    () => {
-      semaphore.with_permit(
-        TiebreakTurns,
-        () => search_within(limit, season, question, :tiebreaks),
-      ) catch _ {
-        none
-      }
-    },
-    () => retry_on_points(limit, start, question),
+  (searched, sampled) = tasks.all(
+    () => cancel_other_if_answered(search_points_then_tiebreaks(limit, start, question)),
+    () => cancel_other_if_answered(sample_after_head_start(limit, season, question)),
   )
-  by_points else by_tiebreaks
+  if searched is :answered(finding) { return finding }
+  if sampled is :answered(finding) { return finding }
+  if searched is :canceled or tasks.is_canceled() { return none }
+  Finding.undecided(season, question)
 }
 
-// A score may let points settle a question while its search on tiebreaks runs on. Returns none if
-// it's canceled before one does.
-fn retry_on_points(limit: Duration, start: Snapshot, question: Question) -> Finding? {
+fn cancel_other_if_answered(take trial: Trial) -> Trial {
+  if trial is :answered(_) { tasks.cancel_siblings() }
+  trial
+}
+
+fn search_points_then_tiebreaks(limit: Duration, start: Snapshot, question: Question) -> Trial {
+  season = start.board.season
+  on_points = stage.run(:points, season, question, limit)
+  :needs_tiebreaks(hopeful) = on_points else return on_points
+
+  (on_tiebreaks, retried) = tasks.race(
+    () => in_turn(TiebreakTurns, () => stage.run(:tiebreaks(hopeful), season, question, limit)),
+    () => retry_points_after_scores(limit, start, question),
+  )
+  if retried is :answered(_) { retried } else { on_tiebreaks }
+}
+
+// A score may let points settle a question while its search on tiebreaks runs on. This goes on
+// until one does, or it's canceled.
+fn retry_points_after_scores(limit: Duration, start: Snapshot, question: Question) -> Trial {
   var tried = copy start.board.season.finals
   while wait_for_board(now => now.edition == start.edition and now.board.season.finals != tried)
       is some(now) {
-    found = search_within(limit, now.board.season, question, :points)
-    if is_decided(found) { return found }
+    trial = stage.run(:points, now.board.season, question, limit)
+    if trial is :answered(_) { return trial }
     tried = now.board.season.finals
   }
 
-  none
+  :canceled
+}
+
+fn sample_after_head_start(limit: Duration, season: Season, question: Question) -> Trial {
+  if tasks.sleep(min(head_start, limit)) is not :woke { return :canceled }
+  in_turn(SampleTurns, () => stage.run(:sample, season, question, limit))
+}
+
+fn in_turn(turns: port semaphore.Semaphore, work: fn() -> Trial) -> Trial {
+  semaphore.with_permit(turns, work) catch _ { :canceled }
 }
 
 // Whether to give up on a search that began at `start`.
@@ -129,35 +126,6 @@ fn next_question(snapshot: Snapshot, team: Size) -> Question? {
 
   if team >= snapshot.board.season.league.teams.size { return none }
   verdict.next_question(snapshot.board, team)
-}
-
-type Depth = sample | points | tiebreaks
-
-// Returns none if it's canceled, or if it only looked at a sample or at points, and that isn't
-// enough.
-fn search_within(limit: Duration, season: Season, question: Question, depth: Depth) -> Finding? {
-  claim if result is some(finding) { finding.season == season and finding.question == question }
-
-  tasks.isolated(
-    limits: tasks.Limits { cpu: :total(limit) },
-    () => try cores.compute(() => search_to(depth, season, question)),
-  ) catch stop {
-    match stop.reason {
-      // The runtime has logged why the search was stopped.
-      :cpu | :memory | :panic => Finding.undecided(season, question)
-      :canceled | :shutdown => none
-    }
-  }
-}
-
-fn search_to(depth: Depth, season: Season, question: Question) -> Finding? {
-  claim if result is some(finding) { finding.season == season and finding.question == question }
-
-  match depth {
-    :sample => Finding.by_sample(season, question)
-    :points => Finding.by_points(season, question)
-    :tiebreaks => Finding.by_search(season, question)
-  }
 }
 
 fn report(finding: Finding) {

@@ -3,6 +3,7 @@ import ./call_line
 import ./finding { Finding }
 import ./fixtures { after_finding, after_score }
 import ./model
+import ./stage { full_search }
 
 fn lines(board: Board) -> List<Text> {
   List.filled_by(
@@ -55,14 +56,14 @@ fn settled(take board: Board, find: fn(Season, Question) -> Finding) -> Board {
 test "a search that runs out of time leaves a team undecided, where one that ends eliminates it" {
   board = Board(fixtures.hidden_elimination())
   expect lines(settled(board, Finding.undecided))[0] == "CALL hawks undecided"
-  expect lines(settled(board, Finding.by_search))[0] == "CALL hawks eliminated by=search"
+  expect lines(settled(board, full_search))[0] == "CALL hawks eliminated by=search"
 }
 
 test "a team that may have clinched is still shown how it can get through" {
   board = Board(fixtures.season_of("spots=2 win=2", "TEAM a 11\nTEAM b 10\nTEAM c 10\nGAME g1 b c"))
   expect lines(board)[0] == "CALL a searching through=g1:home"
   expect lines(settled(board, Finding.undecided))[0] == "CALL a undecided through=g1:home"
-  expect lines(settled(board, Finding.by_search))[0] == "CALL a clinched by=search through=g1:home"
+  expect lines(settled(board, full_search))[0] == "CALL a clinched by=search through=g1:home"
 }
 
 fn expect_right_verdicts(board: Board) {
@@ -87,7 +88,7 @@ test "all season long, every team gets the verdict that playing out every ending
 ) {
   var board = Board(fixtures.close_race(seed, has_tiebreaks)), rng = random.new(seed)
   loop {
-    board = settled(board, Finding.by_search)
+    board = settled(board, full_search)
     expect_right_verdicts(board)
     if not board.season.finals.has(none) { return }
     (game, outcome) = fixtures.next_score(board.season, edit rng)
@@ -103,7 +104,7 @@ test "as scores come and go in any order, verdicts are right, and a team that's 
   undos: Undos,
 ) {
   var rng = random.new(seed)
-  var board = settled(Board(fixtures.close_race(seed, has_tiebreaks)), Finding.by_search)
+  var board = settled(Board(fixtures.close_race(seed, has_tiebreaks)), full_search)
   for is_undo in undos {
     // The model plays out every ending, so no more games are left than a close race starts with.
     left = board.season.finals.count(final => final is none)
@@ -119,7 +120,7 @@ test "as scores come and go in any order, verdicts are right, and a team that's 
       board = after_score(board, game, outcome)
     }
 
-    board = settled(board, Finding.by_search)
+    board = settled(board, full_search)
     expect_right_verdicts(board)
   }
 }
