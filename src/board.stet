@@ -19,7 +19,7 @@ pub spec fn is_right(season: Season, question: Question, answer: Answer) -> Bool
   match answer {
     :yes(results) => is_example(season, question, results)
     :no(_, scores) => is_impossible(season, question)
-      and season.includes(scores)
+      and season.has_scores_spec(scores)
       and is_ruled_out_by(season.league, scores, question)
     :searching | :undecided => true
   }
@@ -95,7 +95,7 @@ pub fn Board.after_undo(self, game: Size, outcome: Outcome) -> Board fails Rejec
   require game < @season.finals.size
 
   claim succeeds == (@season.finals[game] == outcome)
-  claim if succeeds { result.season.is_without_score(@season, game) }
+  claim if succeeds { result.season.lacks_only_spec(@season, game) }
 
   // **Slips.** Taking a score back leaves in place every answer that didn't rest on it.
   claim if succeeds { result.keeps_answers_without(self, game) }
@@ -118,7 +118,7 @@ pub fn Board.after_search(self, finding: Finding) -> Board? {
   // **Findings.** A finding is taken whenever its question is waiting, unless it's for a season
   // that has been replaced. It changes nothing but that question's answer.
   claim (result is not none)
-    == (@season.keeps_scores_of(finding.season) and @answer(finding.question) is :searching)
+    == (@season.follows_spec(finding.season) and @answer(finding.question) is :searching)
   claim if result is some(next) {
     next.season == @season
       and every at, entry in @entries { at == asked or next.entries[at] == entry }
@@ -163,7 +163,7 @@ fn first_answer(season: Season, question: Question) -> Answer {
 
 // Whether this is the earlier board after some scores, with every answer that they didn't spoil.
 pub spec fn Board.keeps_answers_of(self, earlier: Board) -> Bool {
-  @season.keeps_scores_of(earlier.season) and every at, entry in earlier.entries {
+  @season.follows_spec(earlier.season) and every at, entry in earlier.entries {
     @entries[at].question == entry.question
       and is_kept_unless_spoiled(@season, entry.question, entry.answer, @entries[at].answer)
   }
@@ -210,7 +210,7 @@ fn carry_over(earlier: Season, season: Season, question: Question, answer: Answe
 // Whether this is the earlier board less one score, with every answer that didn't rest on it. No
 // example does, since taking a score back only adds endings. The other questions are tried again.
 pub spec fn Board.keeps_answers_without(self, earlier: Board, game: Size) -> Bool {
-  @season.is_without_score(earlier.season, game) and every at, entry in earlier.entries {
+  @season.lacks_only_spec(earlier.season, game) and every at, entry in earlier.entries {
     @entries[at].question == entry.question
       and if stands_without(entry.answer, game) {
         @entries[at].answer == entry.answer
@@ -232,7 +232,7 @@ fn carry_back(
   answer: Answer,
 ) -> Answer {
   require question.team < season.league.teams.size
-  proved require season.is_without_score(earlier, game) and is_right(earlier, question, answer)
+  proved require season.lacks_only_spec(earlier, game) and is_right(earlier, question, answer)
   claim is_right(season, question, result)
   claim if stands_without(answer, game) { result == answer } else { result is not :undecided }
 

@@ -1,4 +1,5 @@
 // The quick ways to answer a question, which take a few passes over the games.
+import ./league { Game }
 import ./on_points { final_points, final_table, is_at_goal, reaches_goal }
 import ./points { Award, Outcome }
 import ./prospects
@@ -29,6 +30,13 @@ pub fn best_case(season: Season, question: Question) -> List<Int> {
 // Whether it helps the goal for this team to have more points.
 pub spec fn wants_more(question: Question, team: Int) -> Bool {
   (team == question.team) != (question.goal is :miss)
+}
+
+// Whether a home win is best for the goal, in one of the team's own games.
+pub fn wants_home_win(question: Question, game: Game) -> Bool {
+  claim result == wants_more(question, game.home)
+
+  (question.team == game.home) != (question.goal is :miss)
 }
 
 pub spec fn best_award(season: Season, question: Question, team: Int) -> Award {
@@ -93,7 +101,7 @@ pub fn obvious_example(season: Season, question: Question) -> Results? {
     }
 
     home_wins = if question.team == game.home or question.team == game.away {
-      (question.team == game.home) != (question.goal is :miss)
+      wants_home_win(question, game)
     } else {
       totals[game.home] <= totals[game.away]
     }

@@ -123,11 +123,7 @@ fn Choice.divided_by(self, unit: Int) -> Choice {
 // Turns an outcome for each of the puzzle's games into results for the whole season.
 pub fn Puzzle.results(self, season: Season, question: Question, outcomes: [Outcome]) -> Results {
   var results: Results = season.league.games.map(game => {
-    if (question.team == game.home) != (question.goal is :miss) {
-      Outcome.home
-    } else {
-      Outcome.away
-    }
+    if bounds.wants_home_win(question, game) { Outcome.home } else { Outcome.away }
   })
 
   for index, game in @games { results[game.at] = outcomes[index] }

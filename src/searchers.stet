@@ -108,7 +108,7 @@ fn should_stop(question: Question, start: Snapshot, now: Snapshot) -> Bool {
   // It's of no use once a score that it began with has been taken back.
   claim if now.edition == start.edition
       and question.team < now.board.season.league.teams.size
-      and now.board.season.includes(start.board.season.finals) {
+      and now.board.season.has_scores_spec(start.board.season.finals) {
     result == (verdict.next_question(now.board, question.team) != question)
   } else {
     result

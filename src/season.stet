@@ -78,42 +78,17 @@ pub fn Season.awards(self, final: Outcome?, unplayed: Award) -> Awards {
   @league.scoring.awards(outcome)
 }
 
+// ## Comparing seasons
+// Each of these comes twice: a spec for claims to use, and code that's proved to match it.
+
 // Whether this season has all of these scores, and perhaps some more.
-pub spec fn Season.includes(self, scores: [Outcome?]) -> Bool {
+pub spec fn Season.has_scores_spec(self, scores: [Outcome?]) -> Bool {
   scores.size == @finals.size
     and every game, final in scores { final is none or @finals[game] == final }
 }
 
-// Whether this is the earlier season, with perhaps some more scores.
-pub spec fn Season.keeps_scores_of(self, earlier: Season) -> Bool {
-  @league == earlier.league and @includes(earlier.finals)
-}
-
-// Whether this is the earlier season, but with one game that had a score still to be played.
-pub spec fn Season.is_without_score(self, earlier: Season, game: Size) -> Bool {
-  game < earlier.finals.size
-    and earlier.finals[game] is not none
-    and @league == earlier.league
-    and @finals == earlier.finals.with_item_at(game, none)
-}
-
-pub fn Season.lacks_only(self, earlier: Season, game: Size) -> Bool {
-  claim result == @is_without_score(earlier, game)
-
-  if game >= earlier.finals.size or earlier.finals[game] is none { return false }
-  var finals = copy earlier.finals
-  finals[game] = none
-  @league == earlier.league and @finals == finals
-}
-
-pub fn Season.follows(self, earlier: Season) -> Bool {
-  claim result == @keeps_scores_of(earlier)
-
-  @league == earlier.league and @has_scores(earlier.finals)
-}
-
 pub fn Season.has_scores(self, scores: [Outcome?]) -> Bool {
-  claim result == @includes(scores)
+  claim result == @has_scores_spec(scores)
 
   if scores.size != @finals.size { return false }
   for game, final in scores {
@@ -122,6 +97,36 @@ pub fn Season.has_scores(self, scores: [Outcome?]) -> Bool {
 
   true
 }
+
+// Whether this is the earlier season, with perhaps some more scores.
+pub spec fn Season.follows_spec(self, earlier: Season) -> Bool {
+  @league == earlier.league and @has_scores_spec(earlier.finals)
+}
+
+pub fn Season.follows(self, earlier: Season) -> Bool {
+  claim result == @follows_spec(earlier)
+
+  @league == earlier.league and @has_scores(earlier.finals)
+}
+
+// Whether this is the earlier season, but with one game that had a score still to be played.
+pub spec fn Season.lacks_only_spec(self, earlier: Season, game: Size) -> Bool {
+  game < earlier.finals.size
+    and earlier.finals[game] is not none
+    and @league == earlier.league
+    and @finals == earlier.finals.with_item_at(game, none)
+}
+
+pub fn Season.lacks_only(self, earlier: Season, game: Size) -> Bool {
+  claim result == @lacks_only_spec(earlier, game)
+
+  if game >= earlier.finals.size or earlier.finals[game] is none { return false }
+  var finals = copy earlier.finals
+  finals[game] = none
+  @league == earlier.league and @finals == finals
+}
+
+// ## Lists of results
 
 // Returns the results, with the real outcome in place for each game that has been played.
 pub fn Season.with_finals(self, results: [Outcome]) -> List<Outcome> {

@@ -175,7 +175,7 @@ pub fn State.undo_final(edit self, name: Str, outcome: Outcome, time: Moment) fa
     old @saved_season() is some(earlier)
       and earlier.league.find_game(name) is some(game)
       and @saved_season() is some(season)
-      and season.is_without_score(earlier, game)
+      and season.lacks_only_spec(earlier, game)
   }
 
   claim if fails { identical(self, old self) }
