@@ -82,24 +82,3 @@ pub spec fn League.total(self, team: Int, awards: [Awards]) -> Int {
   if not 0 <= team < @teams.size or awards.size != @games.size { return 0 }
   @teams[team].points + range_list(0, @games.size).sum(at => @games[at].share(team, awards[at]))
 }
-
-// Returns every team's points, given the awards from each game.
-pub fn League.tally(self, awards: [Awards]) -> List<Int> {
-  require awards.size == @games.size
-  claim result.size == @teams.size
-  claim every team in 0..@teams.size { result[team] == @total(team, awards) }
-
-  var totals: List<Int> = @teams.map(team => Int(team.points))
-  for at, game in @games {
-    invariant every team in 0..@teams.size {
-      totals[team]
-        == @teams[team].points
-          + range_list(0, at).sum(done => @games[done].share(team, awards[done]))
-    }
-
-    totals[game.home] += awards[at].home
-    totals[game.away] += awards[at].away
-  }
-
-  totals
-}

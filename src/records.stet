@@ -30,7 +30,7 @@ pub fn most(scoring: Scoring, stat: Stat) -> Award {
 // ## What a figure is
 // These have no `require`, for the reason that questions.stet gives.
 
-pub spec fn counts_against(stat: Stat, among: [Bool], opponent: Int) -> Bool {
+pub spec fn counts_against_spec(stat: Stat, among: [Bool], opponent: Int) -> Bool {
   stat is not :head_to_head or among.get(opponent) == true
 }
 
@@ -52,8 +52,8 @@ pub spec fn start(league: League, stat: Stat, among: [Bool], team: Int) -> Int {
 
 // What a game adds to a team's figure, if it's worth `awards` to its two sides.
 pub spec fn gain(game: Game, awards: Awards, stat: Stat, among: [Bool], team: Int) -> Int {
-  if team == game.home and counts_against(stat, among, game.away) { return awards.home }
-  if team == game.away and counts_against(stat, among, game.home) { awards.away } else { 0 }
+  if team == game.home and counts_against_spec(stat, among, game.away) { return awards.home }
+  if team == game.away and counts_against_spec(stat, among, game.home) { awards.away } else { 0 }
 }
 
 pub fn worth_or(scoring: Scoring, stat: Stat, final: Outcome?, unplayed: Award) -> Awards {
@@ -115,29 +115,25 @@ pub fn figures(
     }
 
     awards = worth_or(league.scoring, stat, finals[at], unplayed)
-    if stat is not :head_to_head or among.get(game.away) == true {
-      totals[game.home] += awards.home
-    }
-
-    if stat is not :head_to_head or among.get(game.home) == true {
-      totals[game.away] += awards.away
-    }
+    if counts_against(stat, among, game.away) { totals[game.home] += awards.home }
+    if counts_against(stat, among, game.home) { totals[game.away] += awards.away }
   }
 
   totals
 }
 
+// Whether what a team takes from this opponent goes into its figure.
+fn counts_against(stat: Stat, among: [Bool], opponent: Size) -> Bool {
+  claim result == counts_against_spec(stat, among, opponent)
+
+  stat is not :head_to_head or among.get(opponent) == true
+}
+
 pub fn gain_from(game: Game, awards: Awards, stat: Stat, among: [Bool], team: Size) -> Int {
   claim result == gain(game, awards, stat, among, team)
 
-  if team != game.home and team != game.away { return 0 }
-  (award, opponent) = if team == game.home {
-    (awards.home, game.away)
-  } else {
-    (awards.away, game.home)
-  }
-
-  if stat is not :head_to_head or among.get(opponent) == true { award } else { 0 }
+  if team == game.home and counts_against(stat, among, game.away) { return awards.home }
+  if team == game.away and counts_against(stat, among, game.home) { awards.away } else { 0 }
 }
 
 fn starts(league: League, stat: Stat, among: [Bool]) -> List<Int> {
@@ -200,6 +196,7 @@ pub proof fn each_win_is_counted(
   spec in_regulation = worth(scoring, :regulation_wins, outcome)
   claim wins.home == Int(home_goals > away_goals) and wins.away == Int(away_goals > home_goals)
   claim in_regulation == if is_overtime { Awards { home: 0, away: 0 } } else { wins }
+  claim worth(scoring, :points, outcome) == scoring.awards(outcome)
   claim worth(scoring, :head_to_head, outcome) == scoring.awards(outcome)
 }
 
@@ -220,9 +217,9 @@ pub proof fn a_score_counts_once_in_every_record(
   spec awards = worth(league.scoring, stat, outcome)
   claim figure(league, finals.with_item_at(at, outcome), stat, among, team, 0)
       - figure(league, finals, stat, among, team, 0)
-    == if team == game.home and counts_against(stat, among, game.away) {
+    == if team == game.home and counts_against_spec(stat, among, game.away) {
       awards.home
-    } else if team == game.away and counts_against(stat, among, game.home) {
+    } else if team == game.away and counts_against_spec(stat, among, game.home) {
       awards.away
     } else {
       0

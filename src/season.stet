@@ -3,6 +3,7 @@
 import server/store
 import ./league { League }
 import ./points { Award, Awards, Outcome }
+import ./records
 import ./rejection { Rejection }
 
 // There's one for each game, which is none until it's played.
@@ -58,6 +59,13 @@ pub fn Season.undo(edit self, game: Size, outcome: Outcome) fails Rejection {
   @finals[game] = none
 }
 
+// ## Points
+
+pub spec fn Season.awards(self, final: Outcome?, unplayed: Award) -> Awards {
+  outcome = final else return Awards { home: unplayed, away: unplayed }
+  @league.scoring.awards(outcome)
+}
+
 // A team's points, if each game that's left is worth `unplayed` to both of its teams.
 pub spec fn Season.total(self, team: Int, unplayed: Award) -> Int {
   require 0 <= team < @league.teams.size
@@ -70,12 +78,30 @@ pub fn Season.standings(self, unplayed: Award = 0) -> List<Int> {
   claim result.size == @league.teams.size
   claim every team in 0..result.size { result[team] == @total(team, unplayed) }
 
-  @league.tally(@finals.map(final => @awards(final, unplayed)))
+  proof total_is_the_figure_for_points(self, unplayed)
+  records.figures(@league, @finals, :points, unplayed: unplayed)
 }
 
-pub fn Season.awards(self, final: Outcome?, unplayed: Award) -> Awards {
-  outcome = final else return Awards { home: unplayed, away: unplayed }
-  @league.scoring.awards(outcome)
+// Points are one of the records, so `a_score_counts_once_in_every_record` covers a game's first
+// score.
+pub proof fn total_is_the_figure_for_points(season: Season, unplayed: Award) {
+  claim every team in 0..season.league.teams.size {
+    season.total(team, unplayed)
+      == records.figure(season.league, season.finals, :points, [], team, unplayed)
+  }
+}
+
+// **Counted once.** The same score again adds nothing.
+pub proof fn a_repeated_score_adds_nothing(
+  before: Season,
+  after: Season,
+  game: Size,
+  outcome: Outcome,
+  team: Size,
+) {
+  require game < before.finals.size, team < before.league.teams.size
+  require after.league == before.league, after.finals == before.finals.with_item_at(game, outcome)
+  claim if before.finals[game] == outcome { after.total(team, 0) == before.total(team, 0) }
 }
 
 // ## Comparing seasons
@@ -144,33 +170,4 @@ pub fn Season.agrees_on_games_left(self, results: [Outcome], others: [Outcome]) 
   results.size == @finals.size
     and others.size == @finals.size
     and every game, final in @finals { final is not none or results[game] == others[game] }
-}
-
-// **Counted once.** A game's first score adds its awards to its two teams' points, and to nobody
-// else's. The same score again adds nothing.
-pub proof fn a_score_counts_once(
-  before: Season,
-  after: Season,
-  game: Size,
-  outcome: Outcome,
-  team: Size,
-) {
-  require game < before.finals.size, team < before.league.teams.size
-  require after.league == before.league, after.finals == before.finals.with_item_at(game, outcome)
-
-  spec gain = after.total(team, 0) - before.total(team, 0)
-  spec awards = before.league.scoring.awards(outcome)
-  spec played = before.league.games[game]
-  claim if before.finals[game] is none {
-    gain
-      == if team == played.home {
-        awards.home
-      } else if team == played.away {
-        awards.away
-      } else {
-        0
-      }
-  }
-
-  claim if before.finals[game] == outcome { gain == 0 }
 }
