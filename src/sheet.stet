@@ -2,10 +2,12 @@
 // league with tiebreaks may also have one for each pair of teams.
 import ./league { Count, Game, League, Meeting, Name, Stat, Team, Tiebreak, max_games, max_teams }
 import ./points { Award, Points, Scoring }
+import ./ranges { Fault }
 import ./records
 import ./rejection { Rejection }
 import ./season { Season }
 
+const heading_number = 1
 const max_pairs = max_teams * (max_teams - 1) / 2
 
 // How many lines may follow this heading.
@@ -27,8 +29,6 @@ pub data Sheet { league: League, version: Text? = none }
 // The sheet doesn't have the current version.
 pub data Stale {}
 
-type Setting = spots | win | loss | ot_win | ot_loss | tie | tiebreak | version
-
 pub fn parse(heading: Str, lines: [Text]) -> Sheet fails BadLine {
   // **Sheets.** No team, pair or game is listed twice, and only blank lines are left out.
   claim if succeeds {
@@ -42,61 +42,37 @@ pub fn parse(heading: Str, lines: [Text]) -> Sheet fails BadLine {
 
   claim if succeeds { keeps_version(heading, result.version) }
 
-  (scoring, spots, version, tiebreaks) = parse_heading(heading) catch reason {
-    fail BadLine { number: 1, reason }
+  Heading { scoring, spots, tiebreaks, version } = parse_heading(heading) catch reason {
+    fail BadLine { number: heading_number, reason }
   }
 
-  var teams = List<Team>(), games = List<Game>(), game_names = Set<Text>()
-  var meetings = List<Meeting>(), team_lines = List<Int>(), pair_lines = Map<(Size, Size), Int>()
-  for at, line in lines {
-    invariant teams.all_distinct(team => team.name) and games.all_distinct(game => game.name)
-    invariant every game in games { game_names.has(game.name) }
-    invariant meetings.all_distinct(meeting => meeting.pair())
-    invariant every meeting in meetings { pair_lines.has(meeting.pair()) }
-    invariant teams.size + meetings.size + games.size
-      == lines[..at].count(done => not is_blank(done))
-
-    if is_blank(line) { continue }
-
-    {
-      match line.words().list() {
-        ["TEAM", name, total] => {
-          teams.push(parse_team(teams, name, total, "0", "0"))
-          team_lines.push(at + 2)
-        }
-        ["TEAM", name, total, wins, regulation_wins] if not tiebreaks.is_empty() => {
-          teams.push(parse_team(teams, name, total, wins, regulation_wins))
-          team_lines.push(at + 2)
-        }
-        ["MET", first, second, to_first, to_second] if not tiebreaks.is_empty() => {
-          meeting = parse_meeting(teams, first, second, to_first, to_second)
-          if pair_lines.put(meeting.pair(), at + 2) is not none { fail Rejection.duplicate }
-          meetings.push(meeting)
-        }
-        ["GAME", name, home, away] => {
-          if games.size == max_games { fail Rejection.too_many_games }
-          if not game_names.add(name) { fail Rejection.duplicate }
-          games.push(parse_game(teams, name, home, away))
-        }
-        else => fail Rejection.bad_request
-      }
-    } catch reason {
-      fail BadLine { number: at + 2, reason }
-    }
+  body = parse_body(lines, has_tiebreaks: not tiebreaks.is_empty())
+  if not 1 <= spots <= body.teams.size {
+    fail BadLine { number: heading_number, reason: :bad_spots }
   }
 
-  if not 1 <= spots <= teams.size { fail BadLine { number: 1, reason: :bad_spots } }
-  league = League { scoring, spots, teams, games, tiebreaks, meetings }
-  if find_out_of_range(Season(league)) is some(team) {
-    fail BadLine { number: team_lines[team], reason: :bad_points }
+  league = League {
+    scoring,
+    spots,
+    tiebreaks,
+    teams: body.teams,
+    meetings: body.meetings,
+    games: body.games,
   }
 
-  if find_record_out_of_range(Season(league), team_lines, pair_lines) is some(number) {
+  if ranges.faults(league).map(fault => body.line_of(fault)).min() is some(number) {
     fail BadLine { number, reason: :bad_points }
   }
 
   Sheet { league, version }
 }
+
+// ## The heading
+
+type Setting = spots | win | loss | ot_win | ot_loss | tie | tiebreak | version
+
+// `spots` can't be checked until the teams have been counted.
+data Heading { scoring: Scoring, spots: Int, tiebreaks: List<Tiebreak>, version: Text? }
 
 // Whether any version that the heading gives is this one. If it were dropped, a current sheet would
 // be refused.
@@ -108,46 +84,8 @@ spec fn agrees_on_version(word: [u8], version: Text?) -> Bool {
   if word.starts_with("version=") { version is some(kept) and kept.bytes == word[8..] }
 }
 
-// Finds a team that could finish with points that no sheet may give. Its standings could then be
-// shown, but not sent back.
-fn find_out_of_range(season: Season) -> Size? {
-  scoring = season.league.scoring
-  season.standings(unplayed: scoring.win).find_where(total => Points.of(total) is none)
-    else season.standings(unplayed: scoring.loss).find_where(total => Points.of(total) is none)
-}
-
-// The same for wins and head-to-head points, which only a league with tiebreaks shows. Returns the
-// first line that's at fault. Regulation wins need no test, since they never outnumber wins.
-fn find_record_out_of_range(
-  season: Season,
-  team_lines: [Int],
-  pair_lines: Map<(Size, Size), Int>,
-) -> Int? {
-  league = season.league
-  if league.tiebreaks.is_empty() { return none }
-
-  var faults = List<Int>()
-  for team, wins in records.figures(league, season.finals, :wins, unplayed: 1) {
-    if Count.of(wins) is none { faults.push(team_lines[team]) }
-  }
-
-  for unplayed in [league.scoring.win, league.scoring.loss] {
-    for opponent, taken in records.taken_from_each(league, season.finals, unplayed) {
-      for team, total in taken {
-        if Points.of(total) is not none { continue }
-        faults.push(
-          pair_lines.get((min(team, opponent), max(team, opponent))) else team_lines[team]
-        )
-      }
-    }
-  }
-
-  faults.min()
-}
-
-// Returns the points system, the number of playoff spots, any version, and the tiebreaks.
-fn parse_heading(heading: Str) -> (Scoring, Int, Text?, List<Tiebreak>) {
-  claim if succeeds { keeps_version(heading, result.2) }
+fn parse_heading(heading: Str) -> Heading {
+  claim if succeeds { keeps_version(heading, result.version) }
 
   var settings = Map<Setting, Text>()
   words = heading.words().list()[1..]
@@ -164,12 +102,12 @@ fn parse_heading(heading: Str) -> (Scoring, Int, Text?, List<Tiebreak>) {
   version = settings.get(:version)
   if version is some(word) and not is_digits(word) { fail Rejection.bad_request }
   tiebreaks = if settings.get(:tiebreak) is some(names) { parse_tiebreaks(names) } else { [] }
-  (
-    parse_scoring(settings),
-    spots.parse_digits(10) else fail Rejection.bad_spots,
-    version,
+  Heading {
+    scoring: parse_scoring(settings),
+    spots: spots.parse_digits(10) else fail Rejection.bad_spots,
     tiebreaks,
-  )
+    version,
+  }
 }
 
 fn parse_tiebreaks(names: Str) -> List<Tiebreak> {
@@ -204,6 +142,81 @@ fn award_for(settings: Map<Setting, Text>, setting: Setting) -> Award? {
   word = try settings.get(setting)
   award = Award.of(parse_hundredths(word)) else fail Rejection.bad_points
   award
+}
+
+// ## The lines after it
+
+// What a TEAM or a MET line is about. A pair is in the league's order.
+type Subject = team(Size) | pair((Size, Size))
+
+// What the lines have given so far.
+type Body {
+  teams: List<Team> = [],
+  meetings: List<Meeting> = [],
+  games: List<Game> = [],
+  game_names: Set<Text> = Set(),
+  line_numbers: Map<Subject, Int> = Map(),
+}
+  claim @teams.all_distinct(team => team.name)
+  claim @meetings.all_distinct(meeting => meeting.pair())
+  claim every meeting in @meetings { @line_numbers.has(:pair(meeting.pair())) }
+  claim @games.all_distinct(game => game.name)
+  claim every game in @games { @game_names.has(game.name) }
+
+spec fn Body.size(self) -> Int { @teams.size + @meetings.size + @games.size }
+
+fn parse_body(lines: [Text], has_tiebreaks: Bool) -> Body fails BadLine {
+  claim if succeeds { result.size() == lines.count(line => not is_blank(line)) }
+
+  var body = Body {}
+  for at, line in lines {
+    invariant body.size() == lines[..at].count(done => not is_blank(done))
+
+    if is_blank(line) { continue }
+    number = heading_number + 1 + at
+    body.add(line, number, has_tiebreaks) catch reason { fail BadLine { number, reason } }
+  }
+
+  body
+}
+
+fn Body.add(edit self, line: Str, number: Int, has_tiebreaks: Bool) fails Rejection {
+  claim if succeeds { @size() == old @size() + 1 }
+
+  match line.words().list() {
+    ["TEAM", name, total] => @add_team(parse_team(@teams, name, total, "0", "0"), number)
+    ["TEAM", name, total, wins, regulation_wins] if has_tiebreaks =>
+      @add_team(parse_team(@teams, name, total, wins, regulation_wins), number)
+    ["MET", first, second, to_first, to_second] if has_tiebreaks => {
+      meeting = parse_meeting(@teams, first, second, to_first, to_second)
+      if @line_numbers.put(:pair(meeting.pair()), number) is not none { fail Rejection.duplicate }
+      @meetings.push(meeting)
+    }
+    ["GAME", name, home, away] => {
+      if @games.size == max_games { fail Rejection.too_many_games }
+      if not @game_names.add(name) { fail Rejection.duplicate }
+      @games.push(parse_game(@teams, name, home, away))
+    }
+    else => fail Rejection.bad_request
+  }
+}
+
+fn Body.add_team(edit self, take team: Team, number: Int) {
+  proved require every earlier in @teams { earlier.name != team.name }
+
+  @line_numbers[:team(@teams.size)] = number
+  @teams.push(team)
+}
+
+// A pair's points are on its MET line. If it has none, the team's own line is blamed.
+fn Body.line_of(self, fault: Fault) -> Int {
+  if fault.opponent is some(opponent)
+      and @line_numbers.get(:pair((min(fault.team, opponent), max(fault.team, opponent))))
+        is some(number) {
+    return number
+  }
+
+  @line_numbers[:team(fault.team)]
 }
 
 fn parse_team(earlier: [Team], word: Str, total: Str, won: Str, won_in_regulation: Str) -> Team {
