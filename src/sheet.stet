@@ -10,10 +10,15 @@ import ./season { Season }
 const heading_number = 1
 const max_pairs = max_teams * (max_teams - 1) / 2
 
-// How many lines may follow this heading.
+// How many lines may come between this heading and END. It goes by the heading's words, even if
+// there's a mistake among them, since a sheet is read in full before it's refused.
 pub fn max_lines(heading: Str) -> Int {
-  has_tiebreaks = heading.words().any(word => word.starts_with("tiebreak="))
-  1 + max_teams + max_games + if has_tiebreaks { max_pairs } else { 0 }
+  has_tiebreaks = heading.words().any(word => read_setting(word) is some((:tiebreak, _)))
+  largest = max_teams + max_games + if has_tiebreaks { max_pairs } else { 0 }
+
+  // With a line to spare, a sheet that has one team or game too many is told so, and not
+  // `too_long`.
+  largest + 1
 }
 
 // A blank line is skipped, whether it's in a sheet or between requests.
@@ -92,8 +97,7 @@ fn parse_heading(heading: Str) -> Heading {
   for at, word in words {
     invariant every done in 0..at { agrees_on_version(words[done].bytes, settings.get(:version)) }
 
-    (key, some(value)) = word.cut('=') else fail Rejection.bad_request
-    setting = Setting.from_name(key) else fail Rejection.bad_request
+    (setting, value) = read_setting(word) else fail Rejection.bad_request
     if settings.has(setting) { fail Rejection.duplicate }
     settings[setting] = value
   }
@@ -108,6 +112,12 @@ fn parse_heading(heading: Str) -> Heading {
     tiebreaks,
     version,
   }
+}
+
+// Reads a word such as "win=2".
+fn read_setting(word: Str) -> (Setting, Str)? {
+  (key, value) = word.cut('=')
+  (try Setting.from_name(key), try value)
 }
 
 fn parse_tiebreaks(names: Str) -> List<Tiebreak> {
@@ -260,19 +270,21 @@ fn parse_hundredths(word: Str) -> Int {
   points.read_hundredths(word) else fail Rejection.bad_points
 }
 
+// ## Writing
+
 // Writes the season as it stands: each team's record so far, and the games that are still to play.
 pub fn write(season: Season, version: Int) -> Text {
   League { scoring, spots, teams, games, tiebreaks, meetings: _ } = season.league
+  has_tiebreaks = not tiebreaks.is_empty()
   var sheet = "LEAGUE spots={spots} {write_scoring(scoring)}"
-  if tiebreaks.is_empty() {
-    sheet.add(" version={version}\n")
-    for team, total in season.standings() {
-      sheet.add("TEAM {teams[team].name} {points.text(total)}\n")
-    }
-  } else {
-    sheet.add(" tiebreak={tiebreaks.map(tiebreak => tiebreak.name).join(",")} version={version}\n")
-    sheet.add(write_records(season))
+  if has_tiebreaks {
+    sheet.add(" tiebreak={tiebreaks.map(tiebreak => tiebreak.name).join(",")}")
   }
+
+  sheet.add(" version={version}\n")
+
+  sheet.add(write_teams(season, if has_tiebreaks { [:wins, :regulation_wins] } else { [] }))
+  if has_tiebreaks { sheet.add(write_meetings(season)) }
 
   for at, game in games {
     if season.finals[at] is none {
@@ -283,16 +295,23 @@ pub fn write(season: Season, version: Int) -> Text {
   sheet + "END"
 }
 
-fn write_records(season: Season) -> Text {
-  teams = season.league.teams
-  wins = records.figures(season.league, season.finals, :wins)
-  regulation_wins = records.figures(season.league, season.finals, :regulation_wins)
+// Each line has the team's points, and then its figure for each of these counts.
+fn write_teams(season: Season, counts: [Stat]) -> Text {
+  columns = counts.map(stat => records.figures(season.league, season.finals, stat))
   var text = ""
   for team, total in season.standings() {
-    text.add("TEAM {teams[team].name} {points.text(total)} {wins[team]} {regulation_wins[team]}\n")
+    text.add("TEAM {season.league.teams[team].name} {points.text(total)}")
+    for column in columns { text.add(" {column[team]}") }
+    text.add("\n")
   }
 
+  text
+}
+
+fn write_meetings(season: Season) -> Text {
+  teams = season.league.teams
   taken = records.taken_from_each(season.league, season.finals)
+  var text = ""
   for first in 0..teams.size {
     for second in first + 1..teams.size {
       (to_first, to_second) = (taken[second][first], taken[first][second])
