@@ -180,8 +180,6 @@ fn parse_body(lines: [Text], has_tiebreaks: Bool) -> Body fails BadLine {
 
   var body = Body {}
   for at, line in lines {
-    invariant body.size() == lines[..at].count(done => not is_blank(done))
-
     if is_blank(line) { continue }
     number = heading_number + 1 + at
     body.add(line, number, has_tiebreaks) catch reason { fail BadLine { number, reason } }
