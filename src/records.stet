@@ -2,6 +2,7 @@
 //
 // `among` says which teams count as opponents for `head_to_head`. The other stats ignore it.
 // `finals` has each game's outcome, or none if it's still to play.
+import arrays
 import ./league { Game, League, Meeting, Stat }
 import ./points { Award, Awards, Outcome, Scoring }
 
@@ -56,7 +57,7 @@ pub spec fn gain(game: Game, awards: Awards, stat: Stat, among: [Bool], team: In
   if team == game.away and counts_against_spec(stat, among, game.home) { awards.away } else { 0 }
 }
 
-pub fn worth_or(scoring: Scoring, stat: Stat, final: Outcome?, unplayed: Award) -> Awards {
+pub spec fn worth_or(scoring: Scoring, stat: Stat, final: Outcome?, unplayed: Award) -> Awards {
   outcome = final else return Awards { home: unplayed, away: unplayed }
   worth(scoring, stat, outcome)
 }
@@ -106,6 +107,8 @@ pub fn figures(
     result[team] == figure(league, finals, stat, among, team, unplayed)
   }
 
+  // The bounds add up every game several times for each question, so the loop only looks things up.
+  worths = arrays.map(Outcome.all, outcome => worth(league.scoring, stat, outcome))
   var totals = starts(league, stat, among)
   for at, game in league.games {
     invariant every team in 0..league.teams.size {
@@ -114,7 +117,12 @@ pub fn figures(
           + gained(league, finals, stat, among, team, unplayed, at)
     }
 
-    awards = worth_or(league.scoring, stat, finals[at], unplayed)
+    awards = if finals[at] is some(outcome) {
+      worths[Int(outcome)]
+    } else {
+      Awards { home: unplayed, away: unplayed }
+    }
+
     if counts_against(stat, among, game.away) { totals[game.home] += awards.home }
     if counts_against(stat, among, game.home) { totals[game.away] += awards.away }
   }
