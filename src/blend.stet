@@ -4,8 +4,8 @@
 // Each game in turn is shifted toward the outcome that most lowers the squares of the budgets'
 // overflows. Either those fall to nothing, or what's left of them weights the budgets in a way that
 // shows that no ending keeps them all.
-import ./budget { Budget, five_of }
-import ./points { Outcome, Scoring }
+import ./budget { Budget }
+import ./points { Outcome, Scoring, five_of }
 
 // A number for each outcome, in the order of `Outcome.all`.
 pub type PerOutcome = [F64; 5]

@@ -4,16 +4,12 @@ part proofs/budget
 
 import ./league { Game, League }
 import ./limit { Limit }
-import ./points { Outcome }
+import ./points { Outcome, five_of }
 import ./questions { Results, as_finals, completes }
 import ./records { figures, gain, worth }
 
 // A game's load for each outcome, in the order of `Outcome.all`.
 pub type Loads = [Int; 5]
-
-pub inline fn five_of<T>(item: fn(Int) -> T) -> [T; 5] {
-  [item(0), item(1), item(2), item(3), item(4)]
-}
 
 pub data Budget { games: List<Loads>, room: Int }
 

@@ -36,6 +36,11 @@ pub data Awards { home: Award, away: Award }
 // How a game ends. A case names the winner, and "ot" is overtime or a shootout.
 pub type Outcome = home | away | home_ot | away_ot | tie
 
+// An item for each outcome, in the order of `Outcome.all`.
+pub inline fn five_of<T>(item: fn(Int) -> T) -> [T; 5] {
+  [item(0), item(1), item(2), item(3), item(4)]
+}
+
 pub fn Scoring.allows(self, outcome: Outcome) -> Bool {
   // The proofs only consider the outcomes that this allows, so it mustn't leave one out.
   claim result == (outcome is :home | :away | :home_ot | :away_ot or @tie is not none)

@@ -2,9 +2,8 @@
 //
 // `among` says which teams count as opponents for `head_to_head`. The other stats ignore it.
 // `finals` has each game's outcome, or none if it's still to play.
-import arrays
 import ./league { Game, League, Meeting, Stat }
-import ./points { Award, Awards, Outcome, Scoring }
+import ./points { Award, Awards, Outcome, Scoring, five_of }
 
 // What an outcome adds to each side's figure.
 pub fn worth(scoring: Scoring, stat: Stat, outcome: Outcome) -> Awards {
@@ -108,7 +107,7 @@ pub fn figures(
   }
 
   // The bounds add up every game several times for each question, so the loop only looks things up.
-  worths = arrays.map(Outcome.all, outcome => worth(league.scoring, stat, outcome))
+  worths = five_of(i => worth(league.scoring, stat, Outcome.all[i]))
   var totals = starts(league, stat, among)
   for at, game in league.games {
     invariant every team in 0..league.teams.size {
